@@ -1,0 +1,3 @@
+# First to Rise
+
+A text adventure in which two sourdough starters race across a dark kitchen.

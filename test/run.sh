@@ -1,0 +1,4 @@
+#!/bin/sh
+set -e
+
+"$PROGRAM" | grep -q 'First to Rise'
