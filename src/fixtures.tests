@@ -1,0 +1,48 @@
+// A small kitchen for tests. It's cool all night, apart from the cat's bed on the trolley, and she
+// prowls on turns 10 and 11.
+import ./heat { Cycle, Heat, Nap }
+import ./kitchen { Edge, Kitchen, Snack }
+import ./race { Move, Race }
+
+pub fn galley() -> Kitchen {
+  off = Cycle { starts: 0, stops: 0, cold: 0 }
+  Kitchen {
+    edges: [
+      Edge { from: :jar, to: :rack, rim: 4 },
+      Edge { from: :jar, to: :shelf, rim: 6 },
+      Edge { from: :rack, to: :bowl, rim: 6 },
+      Edge { from: :shelf, to: :cupboard, rim: 6 },
+      Edge { from: :shelf, to: :sill, rim: 8 },
+      Edge { from: :cupboard, to: :bowl, rim: 8 },
+      Edge { from: :sill, to: :bowl, rim: 8 },
+    ],
+    snacks: [
+      Snack { place: :jar, food: :crumbs },
+      Snack { place: :jar, food: :oats },
+      Snack { place: :jar, food: :jam },
+      Snack { place: :jar, food: :flour },
+      Snack { place: :rack, food: :oats },
+      Snack { place: :shelf, food: :oats },
+      Snack { place: :shelf, food: :jam },
+      Snack { place: :cupboard, food: :jam },
+      Snack { place: :sill, food: :jam },
+    ],
+    heat: Heat {
+      radiator: off,
+      dishwasher: off,
+      naps: [
+        Nap { bed: :trolley, starts: 0, ends: 10 },
+        Nap { bed: :trolley, starts: 12, ends: 99 },
+      ],
+    },
+  }
+}
+
+// Plays your moves while the rye waits.
+pub fn played(moves: [Move], start: Race = Race.start(), kitchen: Kitchen = galley()) -> Race {
+  var race = start
+  for move in moves { race = race.after(kitchen, move, :wait) }
+  race
+}
+
+pub fn waits(count: Size) -> List<Move> { List.filled(count, Move.wait) }

@@ -1,0 +1,32 @@
+// A kitchen as it is at midnight: its edges, its food and its timetable of warmth.
+import ./dough { Amount }
+import ./heat { Heat }
+import ./place { Place }
+
+// The night has this many turns, of ten minutes each.
+pub const dawn = 36
+
+// Dust is everywhere and never runs out, so nobody is ever stranded. Each other food that a place
+// has can be eaten once.
+pub table Food | size: Amount {
+  dust         | 1
+  crumbs       | 4
+  oats         | 6
+  jam          | 8
+  flour        | 11
+}
+
+pub data Snack { place: Place, food: Food }
+
+// `rim` is the height that it takes to spill over.
+pub data Edge { from: Place, to: Place, rim: Amount }
+
+pub data Kitchen { edges: List<Edge>, snacks: List<Snack>, heat: Heat }
+
+pub fn Kitchen.rim(self, from: Place, to: Place) -> Amount? {
+  @edges.first_where(edge => edge.from == from and edge.to == to)?.rim
+}
+
+pub fn Kitchen.edges_from(self, place: Place) -> List<Edge> {
+  @edges.filter(edge => edge.from == place)
+}

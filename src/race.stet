@@ -1,0 +1,156 @@
+// The rules of the race. Both starters move at once, and no rule knows which of them it's judging.
+import ./dough { Dough, Pace }
+import ./kitchen { Food, Kitchen, Snack, dawn }
+import ./place { Place }
+
+// How many turns a starter can cling for in one place.
+pub const full_grip = 2
+
+pub type Grip = Int where 0 <= it <= full_grip
+pub type Turn = Int where 0 <= it <= dawn
+
+pub type Racer = you | rye
+pub type Move = wait | eat(Food) | cling | spill(Place)
+pub type Ending = won | lost | marbled | sunrise
+
+pub type Refusal =
+  | no_such_food(Food)
+  | too_full(Food)
+  | not_at_peak
+  | no_grip
+  | no_edge(Place)
+  | still_rising
+  | too_low(Int)  // Holds the edge's rim.
+  | cat_prowling
+
+pub data Starter {
+  place: Place,
+  dough: Dough = Dough.flat(),
+  grip: Grip = full_grip,
+  eaten: List<Snack> = [],
+}
+
+pub data Race { turn: Turn, you: Starter, rye: Starter }
+
+// The rye is already out, one spill ahead.
+pub fn Race.start() -> Race {
+  Race { turn: 0, you: Starter { place: :jar }, rye: Starter { place: :shelf } }
+}
+
+pub fn Race.starter(self, racer: Racer) -> read Starter {
+  match racer {
+    :you => @you
+    :rye => @rye
+  }
+}
+
+pub fn Race.ending(self) -> Ending? {
+  match (@you.place == :bowl, @rye.place == :bowl) {
+    (true, true) => :marbled
+    (true, false) => :won
+    (false, true) => :lost
+    (false, false) => if @turn == dawn { :sunrise } else { none }
+  }
+}
+
+pub fn Race.has_food(self, kitchen: Kitchen, place: Place, food: Food) -> Bool {
+  snack = Snack { place, food }
+  food == :dust
+    or (kitchen.snacks.has(snack) and not @you.eaten.has(snack) and not @rye.eaten.has(snack))
+}
+
+// Lists the smallest first.
+pub fn Race.foods(self, kitchen: Kitchen, place: Place) -> List<Food> {
+  Food.all.filter(food => @has_food(kitchen, place, food))
+}
+
+pub fn Race.pace(self, kitchen: Kitchen, place: Place) -> Pace {
+  kitchen.heat.warmth(place, @turn).pace
+}
+
+// Says why the starter can't make this move now, or returns none if it can.
+pub fn Race.refusal(self, kitchen: Kitchen, starter: Starter, move: Move) -> Refusal? {
+  dough = starter.dough
+  match move {
+    :wait => {}
+    :eat(food) => {
+      if not @has_food(kitchen, starter.place, food) { return :no_such_food(food) }
+      if not dough.has_room_for(food.size) { return :too_full(food) }
+    }
+    :cling => {
+      if dough.phase() != :peak { return :not_at_peak }
+      if starter.grip == 0 { return :no_grip }
+    }
+    :spill(to) => {
+      rim = kitchen.rim(starter.place, to) else return :no_edge(to)
+      if dough.phase() == :rising { return :still_rising }
+      if dough.height < rim { return :too_low(rim) }
+      if kitchen.heat.is_cat_prowling(@turn) { return :cat_prowling }
+    }
+  }
+
+  none
+}
+
+pub fn Race.allows(self, kitchen: Kitchen, starter: Starter, move: Move) -> Bool {
+  @refusal(kitchen, starter, move) is none
+}
+
+// The starter as it is once it has spent this turn on the move.
+fn Race.moved(self, kitchen: Kitchen, starter: Starter, move: Move) -> Starter {
+  require @allows(kitchen, starter, move)
+
+  pace = @pace(kitchen, starter.place)
+  var next = starter
+  match move {
+    :wait => next.dough = starter.dough.fermented(pace)
+    :eat(food) => {
+      if food != :dust { next.eaten.push(Snack { place: starter.place, food }) }
+      next.dough = starter.dough.fed(food.size).fermented(pace)
+    }
+    :cling => next.grip -= 1
+    :spill(to) => {
+      rim = kitchen.rim(starter.place, to) else panic("an allowed spill has an edge")
+      next.dough = starter.dough.spilled(rim)
+      next.place = to
+      next.grip = full_grip
+    }
+  }
+
+  next
+}
+
+// Plays one turn. Two starters who go for the same food on the same turn both get it.
+pub fn Race.after(self, kitchen: Kitchen, yours: Move, ryes: Move) -> Race {
+  require @ending() is none
+  require @allows(kitchen, @you, yours), @allows(kitchen, @rye, ryes)
+
+  // Nobody moves except by spilling over an edge that they've swelled as high as.
+  claim is_fair_travel(kitchen, @you, yours, result.you)
+  claim is_fair_travel(kitchen, @rye, ryes, result.rye)
+
+  // Every move takes one turn, even a wait.
+  claim result.turn == @turn + 1
+
+  Race { turn: @turn + 1, you: @moved(kitchen, @you, yours), rye: @moved(kitchen, @rye, ryes) }
+}
+
+spec fn is_fair_travel(kitchen: Kitchen, before: Starter, move: Move, after: Starter) -> Bool {
+  :spill(to) = move else return after.place == before.place
+  after.place == to and before.dough.food == 0 and any edge in kitchen.edges {
+    edge.from == before.place and edge.to == to and edge.rim <= before.dough.height
+  }
+}
+
+fn Race.swapped(self) -> Race { Race { turn: @turn, you: @rye, rye: @you } }
+
+// If you and the rye traded places, you'd be allowed the same moves, with the same results.
+pub proof fn the_rye_obeys_your_rules(race: Race, kitchen: Kitchen, yours: Move, ryes: Move) {
+  spec traded = race.swapped()
+  claim race.refusal(kitchen, race.rye, ryes) == traded.refusal(kitchen, traded.you, ryes)
+  claim if race.ending() is none
+      and race.allows(kitchen, race.you, yours)
+      and race.allows(kitchen, race.rye, ryes) {
+    traded.after(kitchen, ryes, yours) == race.after(kitchen, yours, ryes).swapped()
+  }
+}

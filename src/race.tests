@@ -1,0 +1,64 @@
+import ./fixtures { galley, played, waits }
+
+fn refusal_after(moves: [Move], move: Move) -> Refusal? {
+  race = played(moves)
+  race.refusal(galley(), race.you, move)
+}
+
+test "eat, wait and spill" {
+  race = played([:eat(:crumbs), :wait, :spill(:rack)])
+  expect race.turn == 3 and race.you.place == :rack and race.you.dough.height == 0
+}
+
+test "a spill needs an edge, a finished rise and enough height" {
+  expect refusal_after([:eat(:crumbs), :wait], :spill(:bowl)) == :no_edge(:bowl)
+  expect refusal_after([:eat(:jam), :wait], :spill(:rack)) == :still_rising
+  expect refusal_after([:eat(:crumbs), :wait], :spill(:shelf)) == :too_low(6)
+  expect refusal_after([:eat(:crumbs), :wait, :wait], :spill(:rack)) == :too_low(4)
+}
+
+test "a snack is eaten once, and dust never runs out" {
+  expect refusal_after([:eat(:crumbs)], :eat(:crumbs)) == :no_such_food(:crumbs)
+  expect played([:eat(:dust), :eat(:dust), :eat(:dust)]).you.dough.height == 3
+  expect refusal_after([:eat(:flour), :eat(:jam)], :eat(:crumbs)) == :too_full(:crumbs)
+}
+
+test "what the rye has eaten is gone, unless you go for it on the same turn" {
+  together = Race { ..Race.start(), you: Starter { place: :shelf } }
+  expect together.after(galley(), :wait, :eat(:oats)).foods(galley(), :shelf) == [:dust, :jam]
+
+  both = together.after(galley(), :eat(:oats), :eat(:oats))
+  expect both.you.dough.peak_height() == 6 and both.rye.dough.peak_height() == 6
+}
+
+test "clinging holds a peak for two turns in each place" {
+  expect refusal_after([:eat(:crumbs)], :cling) == :not_at_peak
+  expect refusal_after([:eat(:crumbs), :wait, :wait], :cling) == :not_at_peak
+  expect refusal_after([:eat(:crumbs), :wait, :cling, :cling], :cling) == :no_grip
+  expect played([:eat(:crumbs), :wait, :cling, :cling, :spill(:rack)]).you.grip == 2
+}
+
+test "nobody spills while the cat prowls, but you can cling until she settles" {
+  peaked = waits(8) + [:eat(:crumbs), :wait]
+  expect refusal_after(peaked, :spill(:rack)) == :cat_prowling
+  expect refusal_after(peaked + [:cling, :cling], :spill(:rack)) is none
+}
+
+test "spare height from a peak can carry you over the next edge at once" {
+  expect played([:eat(:flour)] + waits(5) + [:spill(:rack), :spill(:bowl)]).ending() == :won
+}
+
+test "warmth speeds you up" {
+  on_the_cat = Race { ..Race.start(), you: Starter { place: :trolley, dough: Dough.flat().fed(8) } }
+  expect played([:wait], on_the_cat).you.dough.height == 4
+}
+
+test "the race ends when someone is in the bowl, or at dawn" {
+  ready = Starter { place: :rack, dough: Dough.flat().fed(6).fermented(6) }
+  last_turn = Race { turn: 35, you: ready, rye: ready }
+  expect last_turn.ending() is none
+  expect last_turn.after(galley(), :spill(:bowl), :wait).ending() == :won
+  expect last_turn.after(galley(), :wait, :spill(:bowl)).ending() == :lost
+  expect last_turn.after(galley(), :spill(:bowl), :spill(:bowl)).ending() == :marbled
+  expect last_turn.after(galley(), :wait, :wait).ending() == :sunrise
+}
