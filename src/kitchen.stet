@@ -3,9 +3,6 @@ import ./dough { Amount }
 import ./heat { Heat }
 import ./place { Place }
 
-// The night has this many turns, of ten minutes each.
-pub const dawn = 36
-
 // Dust is everywhere and never runs out, so nobody is ever stranded. Each other food that a place
 // has can be eaten once.
 pub table Food | size: Amount {

@@ -1,16 +1,17 @@
 // The rules of the race. Both starters move at once, and no rule knows which of them it's judging.
+import ./dab { Dab, a_sniff_counts_down, is_next_scent }
 import ./dough { Dough, Pace }
-import ./kitchen { Food, Kitchen, Snack, dawn }
+import ./kitchen { Food, Kitchen, Snack }
+import ./night { Turn, dawn }
 import ./place { Place }
 
 // How many turns a starter can cling for in one place.
 pub const full_grip = 2
 
 pub type Grip = Int where 0 <= it <= full_grip
-pub type Turn = Int where 0 <= it <= dawn
 
 pub type Racer = you | rye
-pub type Move = wait | eat(Food) | cling | spill(Place)
+pub type Move = wait | eat(Food) | cling | smear | spill(Place)
 pub type Ending = won | lost | marbled | sunrise
 
 pub type Refusal =
@@ -18,6 +19,7 @@ pub type Refusal =
   | too_full(Food)
   | not_at_peak
   | no_grip
+  | not_rising
   | no_edge(Place)
   | still_rising
   | too_low(Int)  // Holds the edge's rim.
@@ -28,6 +30,7 @@ pub data Starter {
   dough: Dough = Dough.flat(),
   grip: Grip = full_grip,
   eaten: List<Snack> = [],
+  dabs: List<Dab> = [],
 }
 
 pub data Race { turn: Turn, you: Starter, rye: Starter }
@@ -81,6 +84,7 @@ pub fn Race.refusal(self, kitchen: Kitchen, starter: Starter, move: Move) -> Ref
       if dough.phase() != :peak { return :not_at_peak }
       if starter.grip == 0 { return :no_grip }
     }
+    :smear => if dough.phase() != :rising { return :not_rising }
     :spill(to) => {
       rim = kitchen.rim(starter.place, to) else return :no_edge(to)
       if dough.phase() == :rising { return :still_rising }
@@ -102,6 +106,7 @@ fn Race.moved(self, kitchen: Kitchen, starter: Starter, move: Move) -> Starter {
 
   pace = @pace(kitchen, starter.place)
   var next = starter
+  next.dabs = starter.dabs.map(dab => dab.fermented(kitchen.heat, @turn))
   match move {
     :wait => next.dough = starter.dough.fermented(pace)
     :eat(food) => {
@@ -109,6 +114,13 @@ fn Race.moved(self, kitchen: Kitchen, starter: Starter, move: Move) -> Starter {
       next.dough = starter.dough.fed(food.size).fermented(pace)
     }
     :cling => next.grip -= 1
+    :smear => {
+      next.dabs.push(Dab.new(starter.place))
+
+      // A pinch that takes the last of the food brings on the peak, which lasts its usual turn.
+      rest = starter.dough.pinched()
+      next.dough = if rest.phase() == :rising { rest.fermented(pace) } else { rest }
+    }
     :spill(to) => {
       rim = kitchen.rim(starter.place, to) else panic("an allowed spill has an edge")
       next.dough = starter.dough.spilled(rim)
@@ -132,6 +144,10 @@ pub fn Race.after(self, kitchen: Kitchen, yours: Move, ryes: Move) -> Race {
   // Every move takes one turn, even a wait.
   claim result.turn == @turn + 1
 
+  // Whatever anyone does, every dab stays where it is and keeps to the time that a sniff gave.
+  claim dabs_keep_time(kitchen, @turn, @you, result.you)
+  claim dabs_keep_time(kitchen, @turn, @rye, result.rye)
+
   Race { turn: @turn + 1, you: @moved(kitchen, @you, yours), rye: @moved(kitchen, @rye, ryes) }
 }
 
@@ -139,6 +155,13 @@ spec fn is_fair_travel(kitchen: Kitchen, before: Starter, move: Move, after: Sta
   :spill(to) = move else return after.place == before.place
   after.place == to and before.dough.food == 0 and any edge in kitchen.edges {
     edge.from == before.place and edge.to == to and edge.rim <= before.dough.height
+  }
+}
+
+spec fn dabs_keep_time(kitchen: Kitchen, turn: Turn, before: Starter, after: Starter) -> Bool {
+  after.dabs.size >= before.dabs.size and every at, dab in before.dabs {
+    after.dabs[at].place == dab.place
+      and is_next_scent(dab.sniff(kitchen.heat, turn), after.dabs[at].sniff(kitchen.heat, turn + 1))
   }
 }
 

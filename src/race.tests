@@ -62,3 +62,15 @@ test "the race ends when someone is in the bowl, or at dawn" {
   expect last_turn.after(galley(), :spill(:bowl), :spill(:bowl)).ending() == :marbled
   expect last_turn.after(galley(), :wait, :wait).ending() == :sunrise
 }
+
+test "a smear needs rising dough, and takes two of its food" {
+  expect refusal_after([], :smear) == :not_rising
+  expect played([:eat(:jam), :smear]).you.dough == Dough.flat().fed(6).fermented(4)
+  expect played([:eat(:crumbs), :smear]).you.dough.phase() == :peak
+}
+
+test "a dab keeps fermenting after you've gone, and peaks six turns later" {
+  left_behind = played([:eat(:oats), :smear, :spill(:rack)] + waits(4))
+  expect left_behind.you.dabs[0].place == :jar and not left_behind.you.dabs[0].has_peaked()
+  expect played([:wait], left_behind).you.dabs[0].dough.phase() == :peak
+}
