@@ -1,7 +1,7 @@
 // A small kitchen for tests. It's cool all night, apart from the cat's bed on the trolley, and she
 // prowls on turns 10 and 11.
 import ./heat { Cycle, Heat, Nap }
-import ./kitchen { Edge, Kitchen, Snack }
+import ./kitchen { Edge, Kitchen, Snack, Tin }
 import ./race { Move, Race }
 
 pub fn galley() -> Kitchen {
@@ -26,6 +26,10 @@ pub fn galley() -> Kitchen {
       Snack { place: :shelf, food: :jam },
       Snack { place: :cupboard, food: :jam },
       Snack { place: :sill, food: :jam },
+    ],
+    tins: [
+      Tin { place: :jar, contents: :salt, target: :shelf },
+      Tin { place: :rack, contents: :sugar, target: :sill },
     ],
     heat: Heat {
       radiator: off,

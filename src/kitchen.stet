@@ -1,4 +1,4 @@
-// A kitchen as it is at midnight: its edges, its food and its timetable of warmth.
+// A kitchen as it is at midnight: its edges, food and tins, and its timetable of warmth.
 import ./dough { Amount }
 import ./heat { Heat }
 import ./place { Place }
@@ -18,7 +18,14 @@ pub data Snack { place: Place, food: Food }
 // `rim` is the height that it takes to spill over.
 pub data Edge { from: Place, to: Place, rim: Amount }
 
-pub data Kitchen { edges: List<Edge>, snacks: List<Snack>, heat: Heat }
+pub type Contents = salt | sugar
+
+// When a dab peaks in a tin's place, the lid pops and the contents land on `target`.
+pub data Tin { place: Place, contents: Contents, target: Place }
+
+pub data Kitchen { edges: List<Edge>, snacks: List<Snack>, tins: List<Tin>, heat: Heat }
+
+pub fn Kitchen.tin_at(self, place: Place) -> Tin? { @tins.first_where(tin => tin.place == place) }
 
 pub fn Kitchen.rim(self, from: Place, to: Place) -> Amount? {
   @edges.first_where(edge => edge.from == from and edge.to == to)?.rim

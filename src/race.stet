@@ -1,12 +1,15 @@
 // The rules of the race. Both starters move at once, and no rule knows which of them it's judging.
 import ./dab { Dab, a_sniff_counts_down, is_next_scent }
 import ./dough { Dough, Pace }
-import ./kitchen { Food, Kitchen, Snack }
+import ./kitchen { Contents, Food, Kitchen, Snack, Tin }
 import ./night { Turn, dawn }
 import ./place { Place }
 
 // How many turns a starter can cling for in one place.
 pub const full_grip = 2
+
+const salted_pace = 1
+const sugar_boost = 2
 
 pub type Grip = Int where 0 <= it <= full_grip
 
@@ -67,8 +70,28 @@ pub fn Race.foods(self, kitchen: Kitchen, place: Place) -> List<Food> {
   Food.all.filter(food => @has_food(kitchen, place, food))
 }
 
+fn Race.any_dab(self, test: fn(Dab) -> Bool) -> Bool { @you.dabs.any(test) or @rye.dabs.any(test) }
+
+pub fn Race.is_smeared(self, tin: Tin) -> Bool { @any_dab(dab => dab.place == tin.place) }
+
+pub fn Race.has_popped(self, tin: Tin) -> Bool {
+  @any_dab(dab => dab.place == tin.place and dab.has_peaked())
+}
+
+// Salt and sugar stay where they land for the rest of the night.
+pub fn Race.is_covered(self, kitchen: Kitchen, place: Place, contents: Contents) -> Bool {
+  kitchen.tins.any(tin => tin.target == place and tin.contents == contents and @has_popped(tin))
+}
+
 pub fn Race.pace(self, kitchen: Kitchen, place: Place) -> Pace {
-  kitchen.heat.warmth(place, @turn).pace
+  if @is_covered(kitchen, place, :salt) { return salted_pace }
+  boost = if @is_covered(kitchen, place, :sugar) { sugar_boost } else { 0 }
+  kitchen.heat.warmth(place, @turn).pace + boost
+}
+
+// Whether salt landed on the place during the turn that led from this race to `next`.
+pub fn Race.salt_falls(self, kitchen: Kitchen, next: Race, place: Place) -> Bool {
+  next.is_covered(kitchen, place, :salt) and not @is_covered(kitchen, place, :salt)
 }
 
 // Says why the starter can't make this move now, or returns none if it can.
@@ -148,7 +171,15 @@ pub fn Race.after(self, kitchen: Kitchen, yours: Move, ryes: Move) -> Race {
   claim dabs_keep_time(kitchen, @turn, @you, result.you)
   claim dabs_keep_time(kitchen, @turn, @rye, result.rye)
 
-  Race { turn: @turn + 1, you: @moved(kitchen, @you, yours), rye: @moved(kitchen, @rye, ryes) }
+  var next = Race {
+    turn: @turn + 1,
+    you: @moved(kitchen, @you, yours),
+    rye: @moved(kitchen, @rye, ryes),
+  }
+
+  if @salt_falls(kitchen, next, next.you.place) { next.you.dough = next.you.dough.flattened() }
+  if @salt_falls(kitchen, next, next.rye.place) { next.rye.dough = next.rye.dough.flattened() }
+  next
 }
 
 spec fn is_fair_travel(kitchen: Kitchen, before: Starter, move: Move, after: Starter) -> Bool {

@@ -74,3 +74,28 @@ test "a dab keeps fermenting after you've gone, and peaks six turns later" {
   expect left_behind.you.dabs[0].place == :jar and not left_behind.you.dabs[0].has_peaked()
   expect played([:wait], left_behind).you.dabs[0].dough.phase() == :peak
 }
+
+test "a smear under a lid pops it six turns later, and the salt flattens whoever is beneath" {
+  var race = played([:eat(:oats), :smear] + waits(3))
+  race = race.after(galley(), :wait, :eat(:jam)).after(galley(), :wait, :wait)
+  expect not race.has_popped(galley().tins[0]) and race.rye.dough.height == 4
+
+  race = played([:wait], race)
+  expect race.has_popped(galley().tins[0]) and race.rye.dough.height == 0
+
+  // The salt only knocks it flat once, but slows it for good.
+  expect played(waits(2), race).rye.dough.height == 2
+  expect played(waits(20), race).pace(galley(), :shelf) == 1
+}
+
+test "your own salt flattens you too" {
+  race = played([:eat(:flour), :smear] + waits(3) + [:spill(:shelf), :eat(:jam)])
+  expect race.you.dough.height == 5
+  expect played([:wait], race).you.dough.height == 0
+}
+
+test "sugar quickens the place where it lands" {
+  race = played([:eat(:crumbs), :wait, :spill(:rack), :eat(:oats), :smear] + waits(5))
+  expect race.pace(galley(), :sill) == 2
+  expect played([:wait], race).pace(galley(), :sill) == 4
+}
