@@ -20,6 +20,7 @@ pub type Ending = won | lost | marbled | sunrise
 pub type Refusal =
   | no_such_food(Food)
   | too_full(Food)
+  | above_dust
   | not_at_peak
   | no_grip
   | not_rising
@@ -102,6 +103,10 @@ pub fn Race.refusal(self, kitchen: Kitchen, starter: Starter, move: Move) -> Ref
     :eat(food) => {
       if not @has_food(kitchen, starter.place, food) { return :no_such_food(food) }
       if not dough.has_room_for(food.size) { return :too_full(food) }
+
+      // Without these two, endless dust would beat both waiting and clinging.
+      if food == :dust and dough.phase() == :rising { return :above_dust }
+      if kitchen.heat.is_cat_prowling(@turn) { return :cat_prowling }
     }
     :cling => {
       if dough.phase() != :peak { return :not_at_peak }

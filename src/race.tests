@@ -44,6 +44,11 @@ test "nobody spills while the cat prowls, but you can cling until she settles" {
   expect refusal_after(peaked + [:cling, :cling], :spill(:rack)) is none
 }
 
+test "dust is no substitute for waiting or clinging" {
+  expect refusal_after([:eat(:crumbs)], :eat(:dust)) == :above_dust
+  expect refusal_after(waits(8) + [:eat(:crumbs), :wait], :eat(:dust)) == :cat_prowling
+}
+
 test "spare height from a peak can carry you over the next edge at once" {
   expect played([:eat(:flour)] + waits(5) + [:spill(:rack), :spill(:bowl)]).ending() == :won
 }
