@@ -16,7 +16,7 @@ pub table Food | size: Amount {
 pub data Snack { place: Place, food: Food }
 
 // `rim` is the height that it takes to spill over.
-pub data Edge { from: Place, to: Place, rim: Amount }
+pub data Edge { from: Place, to: Place, rim: Amount } where from.stage < to.stage
 
 pub type Contents = salt | sugar
 

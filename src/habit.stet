@@ -1,0 +1,95 @@
+// How the rye plays. It's competent but incurious: it goes round salt that has already fallen, and
+// takes no notice of where the warmth is going or of dabs that have yet to peak.
+import ./kitchen { Edge, Food, Kitchen, Tin }
+import ./place { Place }
+import ./race { Move, Race, Starter }
+
+// Effort is measured in half turns, which is what one unit of height takes in a cool place.
+const spill_effort = 2
+
+pub data Route { edges: List<Edge>, effort: Int }
+
+fn effort(race: Race, kitchen: Kitchen, edge: Edge, head_start: Int) -> Int {
+  rise = max(edge.rim - head_start, 0)
+  if race.is_covered(kitchen, edge.from, :salt) { return spill_effort + 2 * rise }
+
+  // What the snacks don't cover has to come from dust, which takes twice as long.
+  snacks = Food.all.sum(food => {
+    if food != :dust and race.has_food(kitchen, edge.from, food) { food.size } else { 0 }
+  })
+
+  spill_effort + rise + max(rise - snacks, 0)
+}
+
+// The way to the bowl that looks easiest. Returns none if there's no way.
+pub fn route(race: Race, kitchen: Kitchen, starter: Starter) -> Route? {
+  // Edges only lead to later stages, so one pass back from the bowl settles every place.
+  var best = Map<Place, Route>()
+  best[:bowl] = Route { edges: [], effort: 0 }
+  for place in reverse Place.all {
+    if place.stage < starter.place.stage { break }
+    head_start = if place == starter.place { starter.dough.peak_height() } else { 0 }
+    for edge in kitchen.edges {
+      if edge.from != place { continue }
+      onward = best.get(edge.to) else continue
+      total = effort(race, kitchen, edge, head_start) + onward.effort
+      if best.get(place) is some(known) and known.effort <= total { continue }
+      best[place] = Route { edges: [edge] + onward.edges, effort: total }
+    }
+  }
+
+  best.get(starter.place)
+}
+
+// The smallest meal that makes up the shortfall, or else the largest that there is.
+fn meal_for(race: Race, kitchen: Kitchen, starter: Starter, shortfall: Int) -> Food? {
+  menu = Food.all.filter(food => race.allows(kitchen, starter, :eat(food)))
+  menu.first_where(food => food.size >= shortfall) else menu.last()
+}
+
+// Salt is for other people's routes, and sugar is for one's own.
+fn is_worth_popping(tin: Tin, way: Route) -> Bool {
+  is_on_the_way = way.edges.any(edge => edge.from == tin.target)
+  match tin.contents {
+    :salt => not is_on_the_way
+    :sugar => is_on_the_way
+  }
+}
+
+// The moves that it would like to make, best first, whether or not the rules allow them.
+fn wishes(race: Race, kitchen: Kitchen, starter: Starter) -> List<Move> {
+  way = route(race, kitchen, starter) else return []
+  edge = way.edges.first() else return []
+  shortfall = edge.rim - starter.dough.peak_height()
+  if shortfall > 0 {
+    food = meal_for(race, kitchen, starter, shortfall) else return [:cling]
+    return [:eat(food)]
+  }
+
+  if kitchen.tin_at(starter.place) is some(tin)
+      and not race.is_smeared(tin)
+      and is_worth_popping(tin, way)
+      and starter.dough.pinched().peak_height() >= edge.rim {
+    return [:smear, :spill(edge.to), :cling]
+  }
+
+  [:spill(edge.to), :cling]
+}
+
+// What the rye would do in this starter's place.
+pub fn habitual_move(race: Race, kitchen: Kitchen, starter: Starter) -> Move {
+  claim race.allows(kitchen, starter, result)
+
+  for move in wishes(race, kitchen, starter) {
+    if race.allows(kitchen, starter, move) { return move }
+  }
+
+  :wait
+}
+
+// Plays one turn of the game. The rye chooses its move without seeing yours.
+pub fn play_turn(race: Race, kitchen: Kitchen, yours: Move) -> Race {
+  require race.ending() is none, race.allows(kitchen, race.you, yours)
+
+  race.after(kitchen, yours, habitual_move(race, kitchen, race.rye))
+}
