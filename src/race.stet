@@ -133,7 +133,7 @@ fn Race.moved(self, kitchen: Kitchen, starter: Starter, move: Move) -> Starter {
   require @allows(kitchen, starter, move)
 
   pace = @pace(kitchen, starter.place)
-  var next = starter
+  var next = copy starter
   next.dabs = starter.dabs.map(dab => dab.fermented(kitchen.heat, @turn))
   match move {
     :wait => next.dough = starter.dough.fermented(pace)

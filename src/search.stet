@@ -1,0 +1,86 @@
+// Looks for a way to beat the rye. It's a beam search, so it can miss a win that exists.
+import ./habit { habitual_move, play_turn, route }
+import ./kitchen { Kitchen }
+import ./race { Move, Race }
+
+// How many lines of play are kept from one turn to the next.
+const beam_width = 8
+
+// Some moves of yours, and where they lead.
+data Line { moves: List<Move>, race: Race }
+
+// A line, and how it ends if you play the rest of it as the rye would.
+data Prospect { line: Line, finish: Line }
+
+// Whether these moves are all allowed, and the last of them wins.
+pub fn wins(start: Race, kitchen: Kitchen, moves: [Move]) -> Bool {
+  var race = start
+  for move in moves {
+    if race.ending() is not none or not race.allows(kitchen, race.you, move) { return false }
+    race = play_turn(race, kitchen, move)
+  }
+
+  race.ending() == :won
+}
+
+pub fn your_moves(race: Race, kitchen: Kitchen) -> List<Move> {
+  spills = kitchen.edges_from(race.you.place).map(edge => Move.spill(edge.to))
+  meals = race.foods(kitchen, race.you.place).map(food => Move.eat(food))
+  (spills + [:wait, :cling] + meals + [:smear]).filter(move => race.allows(kitchen, race.you, move))
+}
+
+fn Line.play(edit self, kitchen: Kitchen, move: Move) {
+  @race = play_turn(@race, kitchen, move)
+  @moves.push(move)
+}
+
+fn finish_by_habit(take line: Line, kitchen: Kitchen) -> Line {
+  while line.race.ending() is none {
+    line.play(kitchen, habitual_move(line.race, kitchen, line.race.you))
+  }
+
+  line
+}
+
+// Whether it's enough just to play as the rye does.
+pub fn habit_wins(race: Race, kitchen: Kitchen) -> Bool {
+  finish_by_habit(Line { moves: [], race }, kitchen).race.ending() == :won
+}
+
+// Lower is better. Any win comes first, and the sooner the better. Of the rest, the nearest miss
+// does.
+fn rank(finish: Race, kitchen: Kitchen) -> (Int, Int) {
+  if finish.ending() == :won { return (0, finish.turn) }
+  (1, route(finish, kitchen, finish.you)?.effort else Int.max_value())
+}
+
+pub fn find_win(start: Race, kitchen: Kitchen) -> List<Move>? {
+  claim if result is some(moves) { wins(start, kitchen, moves) }
+
+  var beam: List<Line> = [Line { moves: [], race: start }], best: List<Move>? = none
+  while not beam.is_empty() {
+    var prospects = List<Prospect>()
+    for line in beam {
+      if line.race.ending() is not none { continue }
+      for move in your_moves(line.race, kitchen) {
+        var next = line
+        next.play(kitchen, move)
+        if prospects.any(seen => seen.line.race == next.race) { continue }
+        prospects.push(Prospect { finish: finish_by_habit(next, kitchen), line: next })
+      }
+    }
+
+    prospects.sort_by(prospect => rank(prospect.finish.race, kitchen))
+    if prospects.first() is some(leader) and leader.finish.race.ending() == :won {
+      if best is none or best is some(known) and leader.finish.moves.size < known.size {
+        best = leader.finish.moves
+      }
+    }
+
+    beam = prospects.first_items(beam_width).map(prospect => prospect.line)
+  }
+
+  moves = try best
+  if not wins(start, kitchen, moves) { panic("the search's win doesn't replay") }
+  moves
+}
