@@ -1,0 +1,107 @@
+// Reads a line that the player typed.
+import ./kitchen { Food }
+import ./night { dawn }
+import ./place { Place }
+import ./race { Move }
+
+pub type Command =
+  | play(Move)
+  | wait_for(Int)    // Waits for up to this many turns.
+  | eat_something    // `eat`, with no food named.
+  | spill_somewhere  // `spill`, with no place named.
+  | sniff(Subject)
+  | look
+  | listen
+  | map
+  | hint
+  | help
+  | quit
+
+pub type Subject = everything | dabs | dabs_in(Place) | yourself | rye
+
+pub type Confusion =
+  | silence
+  | unknown_verb
+  | unknown_food
+  | unknown_place
+  | unknown_subject
+  | bad_count
+
+// Words that make a command read better, but don't change it.
+const filler: List<Text> = [
+  "the", "a", "an", "some", "my", "your", "to", "on", "onto", "in", "into", "at", "over", "under",
+  "for", "of", "next", "spice", "mixing", "turn", "turns", "around",
+]
+
+fn place_named(words: [Text]) -> Place? {
+  name = words.join("")  // This lets "bread bin" name the breadbin.
+  if name == "windowsill" { :sill } else { Place.from_name(name) }
+}
+
+fn food_named(words: [Text]) -> Food? {
+  [word] = words else return none
+  Food.from_name(word) else Food.from_name("{word}s")
+}
+
+fn parse_subject(words: [Text]) -> Subject {
+  match words.map(word => word[..])[..] {
+    [] | ["air"] => :everything
+    ["me"] | ["self"] | ["myself"] => :yourself
+    ["rye"] => :rye
+    else => {
+      rest = words.filter(word => word[..] is not "dab" | "dabs" | "smear" | "tin" | "lid")
+      if rest.is_empty() { return :dabs }
+      :dabs_in(place_named(rest) else fail Confusion.unknown_subject)
+    }
+  }
+}
+
+fn parse_wait(words: [Text]) -> Command {
+  if words.is_empty() { return :play(:wait) }
+  [word] = words else fail Confusion.bad_count
+  count = word.to_int() else fail Confusion.bad_count
+  if not (1 <= count <= dawn) { fail Confusion.bad_count }
+  :wait_for(count)
+}
+
+pub fn parse(line: Str) -> Command {
+  lowered = line.lower_ascii()
+  words = lowered.words()
+    .map(word => copy word.trim_chars(ascii_set(".,!")))
+    .filter(word => not filler.has(word))
+  verb = words.first() else fail Confusion.silence
+  rest = words[1..]
+  match verb[..] {
+    "eat" | "e" => {
+      if rest.is_empty() { return :eat_something }
+      :play(:eat(food_named(rest) else fail Confusion.unknown_food))
+    }
+    "spill" | "flop" | "go" | "s" => {
+      destination = rest.filter(word => word != "edge")
+      if destination.is_empty() { return :spill_somewhere }
+      :play(:spill(place_named(destination) else fail Confusion.unknown_place))
+    }
+    "wait" | "rise" | "w" | "z" => parse_wait(rest)
+    "cling" | "hold" | "c" => :play(:cling)
+    "smear" | "dab" => :play(:smear)
+    "sniff" | "smell" => :sniff(parse_subject(rest))
+    "look" | "l" => :look
+    "listen" => :listen
+    "map" | "m" => :map
+    "hint" => :hint
+    "help" | "?" => :help
+    "quit" | "exit" | "q" => :quit
+    else => fail Confusion.unknown_verb
+  }
+}
+
+// What to type to make a move.
+pub fn spelled(move: Move) -> Text {
+  match move {
+    :wait => "wait"
+    :eat(food) => "eat {food.name}"
+    :cling => "cling"
+    :smear => "smear"
+    :spill(place) => "spill {place.name}"
+  }
+}

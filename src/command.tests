@@ -1,0 +1,38 @@
+test "every move can be typed" (move: Move) { expect parse(spelled(move)) == :play(move) }
+
+test "a place can be named as the reports name it" {
+  place = each(Place.all)
+  expect parse("spill onto {place.title}") == :play(:spill(place))
+  expect parse("sniff the dab in {place.title}") == :sniff(:dabs_in(place))
+}
+
+test "case, spacing and small words don't matter" {
+  expect parse("  EAT   the Crumb! ") == :play(:eat(:crumbs))
+  expect parse("flop into the bread bin") == :play(:spill(:breadbin))
+  expect parse("smear a dab under the tin lid") == :play(:smear)
+  expect parse("wait for 3 turns") == :wait_for(3)
+  expect parse("spill over the edge") == :spill_somewhere
+  expect parse("eat") == :eat_something
+}
+
+test "what there is to sniff" {
+  expect parse("sniff") == :sniff(:everything)
+  expect parse("sniff my dab") == :sniff(:dabs)
+  expect parse("sniff the rye") == :sniff(:rye)
+  expect parse("smell myself") == :sniff(:yourself)
+}
+
+test "nonsense is told apart" {
+  expect parse(" ") fails :silence
+  expect parse("xyzzy") fails :unknown_verb
+  expect parse("eat cat") fails :unknown_food
+  expect parse("spill moon") fails :unknown_place
+  expect parse("sniff moon") fails :unknown_subject
+  expect parse(
+    each("wait 0", "wait -1", "wait 37", "wait 1 2", "wait 99999999999999999999")
+  ) fails :bad_count
+}
+
+test "no line makes the parser panic" (line: Text) {
+  _ = parse(line) catch _ {}
+}
