@@ -48,7 +48,5 @@ fn house_deal() -> Deal {
 }
 
 pub fn deal(seed: u64, draws: Int = draws_per_seed) -> Deal {
-  claim wins(Race.start(), result.kitchen, result.solution)
-
   first_good_draw(seed, draws) else house_deal()
 }
