@@ -20,6 +20,12 @@ pub table Place | stage: Int | title: Str        | neighbor: Neighbor {
   bowl          | 6          | "the mixing bowl" | :nothing
 }
 
+// Such as "in the larder" or "on the chair".
+pub fn Place.located(self) -> Text {
+  is_enclosed = self is :jar | :cupboard | :larder | :breadbin | :bowl
+  if is_enclosed { "in {@title}" } else { "on {@title}" }
+}
+
 pub fn places_at(stage: Int) -> List<Place> { Place.all.filter(place => place.stage == stage) }
 
 test "places are listed in order of their stages" {

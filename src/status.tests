@@ -1,0 +1,40 @@
+import ./fixtures { galley, played, waits }
+import ./race { Move }
+
+test "the status at midnight" {
+  expect status(Race.start(), galley()) == [
+    "00:00 in your jar, cool: flat.",
+    "Food: dust 1, crumbs 4, oats 6, jam 8, flour 11. Edges: rack 4, shelf 6.",
+    "A loose-lidded tin of salt here would tip onto the next shelf.",
+    "The rye is on the next shelf: flat, eyeing the cupboard.",
+  ]
+}
+
+test "your swelling, from a meal to the slump" {
+  described =
+    List.filled_by(4, count => swelling(played([Move.eat(:oats)] + waits(count)), galley(), :you))
+  expect described == [
+    "rising, 2 high, due to peak at 6 in 2 turns",
+    "rising, 4 high, due to peak at 6 in 1 turn",
+    "at PEAK, 6 high",
+    "slumping, 4 high",
+  ]
+}
+
+test "the forecast allows for salt that's about to fall, and for dawn" {
+  doomed = played([:eat(:flour), :smear] + waits(3) + [:spill(:shelf), :eat(:jam)])
+  expect swelling(doomed, galley(), :you) == "rising, 5 high, due to peak at 4 in 5 turns"
+  expect swelling(played(waits(34) + [:eat(:jam)]), galley(), :you)
+    == "rising, 2 high, too late to peak"
+}
+
+test "an edge says what's waiting on the far side" {
+  expect edge_list(played([:eat(:oats), :smear] + waits(6)), galley()) == "rack 4, shelf 6 (salted)"
+}
+
+test "the cat gives three turns' warning" {
+  expect cat_warning(galley().heat, 6) is none
+  expect cat_warning(galley().heat, 7) == "The cat stirs. In 3 turns she'll be up, and prowl for 2."
+  expect cat_warning(galley().heat, 11) == "The cat is prowling for 1 turn: no eating or spilling."
+  expect cat_warning(galley().heat, 12) is none
+}
