@@ -1,1 +1,38 @@
-fn main() { Console.print("First to Rise") }
+// Reads the player's lines, and prints a report for each.
+import cli
+import io
+import ./deal { deal }
+import ./session { Session }
+
+// A seed that's picked for you is kept short enough to remember.
+const random_seeds = 100_000
+
+// First to Rise: race a rye starter to the mixing bowl. Type `help` once you're playing.
+data Options {
+  seed: u64?,  // play kitchen N, and not a random one
+}
+
+Options is cli.Cli { seed as "--seed N" }
+
+// The blank line that sets a report apart comes first, so that its strokes come last.
+fn print_report(lines: [Text]) {
+  Console.print("")
+  for line in lines { Console.print(line) }
+}
+
+fn play(seed: u64) {
+  dealt = deal(seed)
+  var session = Session.new(seed, dealt.kitchen, dealt.solution), input = io.stdin()
+  print_report(session.opening())
+  while not session.is_over() {
+    line = input.read_line() else return
+    print_report(session.answer(line.utf8_lossy()))
+  }
+}
+
+fn main() -> u8 {
+  options = cli.read<Options>("first-to-rise") catch e { return cli.report(e) }
+  seed = options.seed else u64(Random.below(random_seeds))
+  play(seed) catch e { return io.report(2, "first-to-rise: {e}") }
+  0
+}

@@ -1,0 +1,79 @@
+// The game's set pieces: its opening, its help, its refusals and its endings.
+import ./command { Confusion }
+import ./dough { max_height }
+import ./kitchen { Kitchen }
+import ./race { Ending, Race, Refusal }
+import ./status { edge_list, food_list }
+
+pub fn opening(seed: u64) -> List<Text> {
+  [
+    "FIRST TO RISE, kitchen {seed}",
+    "",
+    "Midnight. You are a sourdough starter, and your lid is loose. Across the dark kitchen stands "
+      + "the mixing bowl, and whoever is first into it by dawn gets baked. The rye on the next "
+      + "shelf is already out.",
+    "",
+    "You have no legs. EAT to swell, WAIT for your peak, and SPILL over an edge that's no higher "
+      + "than you are. Try EAT CRUMBS, or HELP.",
+    "",
+  ]
+}
+
+pub const help: List<Text> = [
+  "These take a turn, for you, the rye and every dab:",
+  "  eat FOOD     Each unit becomes height: 2 a turn if cool, 3 warm, 4 hot.",
+  "  wait [N]     Keep rising, or slump by 2. With N, it stops at your peak.",
+  "  spill PLACE  Once you've stopped rising, and are as high as the edge.",
+  "               At your PEAK you keep any spare height. Later, you lose it.",
+  "  cling        Hold your peak while the cat prowls. Twice in each place.",
+  "  smear        While rising, give 2 food to a dab. In 3 to 6 turns it peaks,",
+  "               and pops any tin there. Salt flattens whoever it hits, and",
+  "               slows that place to 1 a turn. Sugar speeds it up by 2.",
+  "These are free:",
+  "  sniff [dab, PLACE, rye or me]   How near it is to its peak.",
+  "  listen       Where the warmth is going.",
+  "  map          Every edge, snack and tin ahead, and the rye's route.",
+  "  look, hint, help, quit",
+  "The strokes show the night so far: fat is rising, and dry is slumped.",
+]
+
+pub table puzzlement(confusion: Confusion) -> Str {
+  :silence         => "The fridge hums. To let a turn pass, WAIT."
+  :unknown_verb    => "That's beyond a starter. Try EAT, WAIT, SPILL, CLING, SMEAR, SNIFF or HELP."
+  :unknown_food    => "You can't digest that. LOOK lists the food here."
+  :unknown_place   => "You know of no such place. LOOK lists the edges here."
+  :unknown_subject => "You can sniff a dab, a place, the rye or yourself."
+  :bad_count       => "You can wait from 1 to 36 turns."
+}
+
+pub fn objection(refusal: Refusal, race: Race, kitchen: Kitchen) -> Text {
+  match refusal {
+    :no_such_food(food) => "No {food.name} here. There's {food_list(race, kitchen)}."
+    :too_full(food) => "No room for the {food.name}: you can't peak higher than {max_height}."
+    :above_dust => "Dust can't tempt you while you're rising."
+    :not_at_peak => "You can only cling at your peak."
+    :no_grip => "Your grip is spent, until you land somewhere new."
+    :not_rising => "Only rising dough makes a live dab. Eat first."
+    :no_edge(to) => "No edge here leads to {to.title}. There's {edge_list(race, kitchen)}."
+    :still_rising => "You're still rising, and too taut to spill. Wait for your peak."
+    :too_low(rim) => "That edge takes {rim}, and you're {race.you.dough.height} high."
+    :cat_prowling => {
+      can_cling = race.allows(kitchen, race.you, :cling)
+      "Not while the cat is up. She licks anything that moves. {if can_cling { "CLING!" } else { "WAIT." }}"
+    }
+  }
+}
+
+pub fn finale(ending: Ending) -> Text {
+  match ending {
+    :won => "The bowl is wide and cool and all yours. At dawn come hands, and flour, and a great "
+      + "heat. You come out singing, with a magnificent ear. YOU WIN."
+    :lost => "The rye spreads itself across the bowl. At dawn it becomes something dense with "
+      + "caraway, and you become something on a sponge. THE RYE WINS."
+    :marbled =>
+      "You hit the bowl in the same wet instant, and there's no telling you apart. You're "
+        + "baked as one marbled loaf, and never speak again. A DEAD HEAT."
+    :sunrise => "The light clicks on. The baker looks at the empty bowl, then at the state of the "
+      + "kitchen, and goes out for a baguette. NOBODY IS BAKED."
+  }
+}

@@ -1,0 +1,142 @@
+// One night's play: it takes each line that the player types, and returns the report.
+import unicode/wrapping
+import ./brush { stroke }
+import ./command { Command, parse, spelled }
+import ./dough { Dough }
+import ./habit { play_turn }
+import ./kitchen { Kitchen }
+import ./news { Event, events }
+import ./night { clock }
+import ./prose
+import ./race { Move, Race }
+import ./search { find_win }
+import ./senses
+import ./status { edge_list, food_list, status }
+
+const line_width = 79
+
+pub type Session {
+  seed: u64,
+  kitchen: Kitchen,
+  race: Race,
+  your_history: List<Dough>,
+  ryes_history: List<Dough>,
+  plan: List<Move>,  // The rest of a known win, or empty if you've strayed from it.
+  has_quit: Bool,
+}
+  // Each stroke covers every turn so far, and ends with how that starter is now.
+  claim @your_history.size == @race.turn + 1 and @your_history[@race.turn] == @race.you.dough
+  claim @ryes_history.size == @race.turn + 1 and @ryes_history[@race.turn] == @race.rye.dough
+
+pub fn Session.new(seed: u64, kitchen: Kitchen, plan: [Move]) -> Session {
+  race = Race.start()
+  Session {
+    seed,
+    kitchen,
+    race,
+    your_history: [race.you.dough],
+    ryes_history: [race.rye.dough],
+    plan,
+    has_quit: false,
+  }
+}
+
+pub fn Session.is_over(self) -> Bool { @has_quit or @race.ending() is not none }
+
+pub fn Session.opening(self) -> List<Text> {
+  @report(prose.opening(@seed) + status(@race, @kitchen))
+}
+
+pub fn Session.answer(edit self, line: Str) -> List<Text> {
+  require not @is_over()
+
+  command = parse(line) catch confusion { return @report([prose.puzzlement(confusion)]) }
+  paragraphs = @obey(command)
+  @report(paragraphs)
+}
+
+fn Session.report(self, paragraphs: [Text]) -> List<Text> {
+  paragraphs.flat_map(wrapped) + ["you {stroke(@your_history)}", "rye {stroke(@ryes_history)}"]
+}
+
+// A line that fits is left alone, so that columns keep their spacing.
+fn wrapped(paragraph: Text) -> List<Text> {
+  if paragraph.char_count() <= line_width { return [paragraph] }
+  wrapping.at_spaces(paragraph, F64(line_width), word => F64(word.char_count()))
+}
+
+fn Session.obey(edit self, command: Command) -> List<Text> {
+  match command {
+    :play(move) => @attempt(move)
+    :wait_for(count) => @wait_for(count)
+    :eat_something => ["Eat what? There's {food_list(@race, @kitchen)}."]
+    :spill_somewhere => @spill_somewhere()
+    :sniff(subject) => senses.sniff(@race, @kitchen, subject)
+    :look => status(@race, @kitchen)
+    :listen => senses.listen(@kitchen.heat, @race.turn)
+    :map => senses.map(@race, @kitchen)
+    :hint => [@hint()]
+    :help => prose.help
+    :quit => {
+      @has_quit = true
+      ["You settle where you are, and form a crust. {@replay_note()}"]
+    }
+  }
+}
+
+fn Session.attempt(edit self, move: Move) -> List<Text> {
+  if @race.refusal(@kitchen, @race.you, move) is some(refusal) {
+    return [prose.objection(refusal, @race, @kitchen)]
+  }
+
+  happened = @play(move)
+  @tell(happened)
+}
+
+// A bare `spill` takes the one edge that you'll be high enough for, and otherwise asks.
+fn Session.spill_somewhere(edit self) -> List<Text> {
+  edges = @kitchen.edges_from(@race.you.place)
+  in_reach = edges.filter(edge => edges.size == 1 or edge.rim <= @race.you.dough.peak_height())
+  [only] = in_reach else return ["Spill where? The edges are {edge_list(@race, @kitchen)}."]
+  @attempt(:spill(only.to))
+}
+
+// Stops early at your peak, so that a long wait never costs you one.
+fn Session.wait_for(edit self, count: Int) -> List<Text> {
+  var happened = List<Event>()
+  for _ in 0..count {
+    happened.append(@play(:wait))
+    if @is_over() or @race.you.dough.phase() == :peak { break }
+  }
+
+  @tell(happened)
+}
+
+fn Session.play(edit self, move: Move) -> List<Event> {
+  next = play_turn(@race, @kitchen, move)
+  happened = events(@race, next, @kitchen, move)
+  @your_history.push(next.you.dough)
+  @ryes_history.push(next.rye.dough)
+  @race = next
+  if @plan.first() == move { _ = @plan.remove(0) } else { @plan.clear() }
+  happened
+}
+
+fn Session.tell(self, happened: [Event]) -> List<Text> {
+  story = if happened.is_empty() {
+    "You wait. Bubbles tick."
+  } else {
+    happened.map(event => event.told()).join(" ")
+  }
+
+  ending = @race.ending() else return [story] + status(@race, @kitchen)
+  [story, "", "{clock(@race.turn)} {prose.finale(ending)}", @replay_note()]
+}
+
+fn Session.hint(edit self) -> Text {
+  if @plan.is_empty() { @plan = find_win(@race, @kitchen) else [] }
+  move = @plan.first() else return "Your bubbles can't find a way to beat the rye from here."
+  "Your oldest bubbles whisper: {spelled(move)}."
+}
+
+fn Session.replay_note(self) -> Text { "To play this kitchen again, use --seed {@seed}." }

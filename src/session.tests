@@ -1,0 +1,72 @@
+import ./fixtures { galley }
+
+// Types the lines in the small test kitchen, and returns the last report.
+fn report_after(lines: [Str]) -> List<Text> {
+  var session = Session.new(7, galley(), []), report = session.opening()
+  for line in lines { report = session.answer(line) }
+  report
+}
+
+test "a report tells the news, then the status, and ends with the strokes" {
+  expect report_after(["eat crumbs", "wait", "spill"]) == [
+    "You bulge, tip, and land on the spice rack. Flop.",
+    "00:30 on the spice rack, cool: flat.",
+    "Food: dust 1, oats 6. Edges: bowl 6.",
+    "A loose-lidded tin of sugar here would tip onto the windowsill.",
+    "The rye is on the next shelf: at PEAK, 6 high, eyeing the cupboard.",
+    "you ⠄⠄▃▄▄▅⠤⠄",
+    "rye ⠄⠄▃▄▄▅▅▆",
+  ]
+}
+
+test "looking, nonsense and refused moves take no turn" {
+  line = each(
+    "look",
+    "map",
+    "sniff",
+    "listen",
+    "hint",
+    "help",
+    "",
+    "dance",
+    "eat",
+    "cling",
+    "spill rack",
+  )
+  expect report_after([line]).last_items(2) == ["you ⠄⠄", "rye ⠄⠄"]
+}
+
+test "a refusal says what's wrong" {
+  expect report_after(["spill rack"])[0] == "That edge takes 4, and you're 0 high."
+  expect report_after(["eat crumbs", "eat crumbs"])[0]
+    == "No crumbs here. There's dust 1, oats 6, jam 8, flour 11."
+}
+
+test "a bare spill asks which edge, if there's a choice" {
+  expect report_after(["eat oats", "wait 2", "spill"])[0]
+    == "Spill where? The edges are rack 4, shelf 6."
+}
+
+test "a long wait stops at your peak, or when the race ends" {
+  expect report_after(["eat oats", "wait 9"]).has("00:30 in your jar, cool: at PEAK, 6 high.")
+  expect report_after(["wait 36"]).any(line => line.starts_with("01:30 The rye spreads"))
+}
+
+test "a win ends the session" {
+  var session = Session.new(7, galley(), [])
+  for line in ["eat crumbs", "wait", "spill", "eat oats", "wait 2"] { _ = session.answer(line) }
+  expect not session.is_over()
+  expect session.answer("spill").join(" ").contains("YOU WIN") and session.is_over()
+}
+
+test "hints lead to a win after a detour, and admit it when they can't" {
+  var session = Session.new(7, galley(), [:eat(:crumbs), :wait, :spill(:rack)])
+  _ = session.answer("eat oats")
+  while not session.is_over() {
+    hint = session.answer("hint")[0]
+    _ = session.answer(hint.trim_prefix("Your oldest bubbles whisper: "))
+  }
+
+  expect session.race.ending() == :won
+  expect report_after(["wait 6", "hint"])[0].contains("can't find a way")
+}
