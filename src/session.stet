@@ -4,6 +4,7 @@ import ./brush { stroke }
 import ./command { Command, parse, spelled }
 import ./dough { Dough }
 import ./habit { play_turn }
+import ./heckler { Heckler }
 import ./kitchen { Kitchen }
 import ./news { Event, events }
 import ./night { clock }
@@ -22,6 +23,7 @@ pub type Session {
   your_history: List<Dough>,
   ryes_history: List<Dough>,
   plan: List<Move>,  // The rest of a known win, or empty if you've strayed from it.
+  heckler: Heckler,
   has_quit: Bool,
 }
   // Each stroke covers every turn so far, and ends with how that starter is now.
@@ -37,6 +39,7 @@ pub fn Session.new(seed: u64, kitchen: Kitchen, plan: [Move]) -> Session {
     your_history: [race.you.dough],
     ryes_history: [race.rye.dough],
     plan,
+    heckler: Heckler.new(seed),
     has_quit: false,
   }
 }
@@ -122,15 +125,17 @@ fn Session.play(edit self, move: Move) -> List<Event> {
   happened
 }
 
-fn Session.tell(self, happened: [Event]) -> List<Text> {
+fn Session.tell(edit self, happened: [Event]) -> List<Text> {
   story = if happened.is_empty() {
     "You wait. Bubbles tick."
   } else {
     happened.map(event => event.told()).join(" ")
   }
 
-  ending = @race.ending() else return [story] + status(@race, @kitchen)
-  [story, "", "{clock(@race.turn)} {prose.finale(ending)}", @replay_note()]
+  var paragraphs: List<Text> = [story]
+  if @heckler.remark(happened, @race) is some(remark) { paragraphs.push(remark) }
+  ending = @race.ending() else return paragraphs + status(@race, @kitchen)
+  paragraphs + ["", "{clock(@race.turn)} {prose.finale(ending)}", @replay_note()]
 }
 
 fn Session.hint(edit self) -> Text {
