@@ -50,12 +50,12 @@ pub fn sniff(race: Race, kitchen: Kitchen, subject: Subject) -> List<Text> {
 
 fn hear_appliance(appliance: Neighbor, cycle: Cycle, turn: Turn) -> Text {
   warmed = Place.all.filter(place => place.neighbor == appliance).map(place => place.name)
-  afterglow = "then warm for {cycle.cold - cycle.stops}"
+  afterglow = "warm for {cycle.cold - cycle.stops}"
   outlook = if turn < cycle.starts {
     "starts in {turns(cycle.starts - turn)}: hot for {cycle.stops - cycle.starts}, {afterglow}"
   } else {
     match cycle.warmth(turn) {
-      :hot => "is hot for {turns(cycle.stops - turn)}, {afterglow}"
+      :hot => "is hot for {turns(cycle.stops - turn)}, then {afterglow}"
       :warm => "is warm for {turns(cycle.cold - turn)}"
       :cool => "is done for the night"
     }

@@ -33,7 +33,7 @@ test "listening tells where the warmth is going" {
 
   expect listen(heat, 1) == [
     "The radiator (jar, rack, sill) is hot for 4 turns, then warm for 3.",
-    "The dishwasher (drainer, counter) starts in 3 turns: hot for 5, then warm for 4.",
+    "The dishwasher (drainer, counter) starts in 3 turns: hot for 5, warm for 4.",
     "The cat is asleep on the trolley, and keeps it hot for 9 turns.",
     "She'll settle on the trolley in 11 turns, and stay for 87.",
     "Dawn is in 35 turns.",
