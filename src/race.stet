@@ -172,6 +172,18 @@ pub fn Race.after(self, kitchen: Kitchen, yours: Move, ryes: Move) -> Race {
   // Every move takes one turn, even a wait.
   claim result.turn == @turn + 1
 
+  // Rising dough goes on rising through a wait, unless salt falls on it during that turn.
+  claim if yours == :wait {
+    keeps_rising(@you, result.you, @salt_falls(kitchen, result, @you.place))
+  }
+
+  claim if ryes == :wait {
+    keeps_rising(@rye, result.rye, @salt_falls(kitchen, result, @rye.place))
+  }
+
+  // Nobody gets height for nothing.
+  claim is_earned(@you, yours, result.you), is_earned(@rye, ryes, result.rye)
+
   // Whatever anyone does, every dab stays where it is and keeps to the time that a sniff gave.
   claim dabs_keep_time(kitchen, @turn, @you, result.you)
   claim dabs_keep_time(kitchen, @turn, @rye, result.rye)
@@ -192,6 +204,15 @@ spec fn is_fair_travel(kitchen: Kitchen, before: Starter, move: Move, after: Sta
   after.place == to and before.dough.food == 0 and any edge in kitchen.edges {
     edge.from == before.place and edge.to == to and edge.rim <= before.dough.height
   }
+}
+
+spec fn keeps_rising(before: Starter, after: Starter, was_salted: Bool) -> Bool {
+  before.dough.food == 0 or after.dough.height > before.dough.height or was_salted
+}
+
+spec fn is_earned(before: Starter, move: Move, after: Starter) -> Bool {
+  meal = if move is :eat(food) { food.size } else { 0 }
+  after.dough.height + after.dough.food <= before.dough.height + before.dough.food + meal
 }
 
 spec fn dabs_keep_time(kitchen: Kitchen, turn: Turn, before: Starter, after: Starter) -> Bool {

@@ -47,11 +47,14 @@ pub fn Session.new(seed: u64, kitchen: Kitchen, plan: [Move]) -> Session {
 pub fn Session.is_over(self) -> Bool { @has_quit or @race.ending() is not none }
 
 pub fn Session.opening(self) -> List<Text> {
+  claim @ends_with_strokes(result)
+
   @report(prose.opening(@seed) + status(@race, @kitchen))
 }
 
 pub fn Session.answer(edit self, line: Str) -> List<Text> {
   require not @is_over()
+  claim @ends_with_strokes(result)
 
   command = parse(line) catch confusion { return @report([prose.puzzlement(confusion)]) }
   paragraphs = @obey(command)
@@ -59,7 +62,17 @@ pub fn Session.answer(edit self, line: Str) -> List<Text> {
 }
 
 fn Session.report(self, paragraphs: [Text]) -> List<Text> {
-  paragraphs.flat_map(wrapped) + ["you {stroke(@your_history)}", "rye {stroke(@ryes_history)}"]
+  claim @ends_with_strokes(result)
+
+  paragraphs.flat_map(wrapped) + [labeled("you", @your_history), labeled("rye", @ryes_history)]
+}
+
+fn labeled(name: Str, history: [Dough]) -> Text { "{name} {stroke(history)}" }
+
+spec fn Session.ends_with_strokes(self, lines: [Text]) -> Bool {
+  lines.size >= 2
+    and lines[lines.size - 2] == labeled("you", @your_history)
+    and lines[lines.size - 1] == labeled("rye", @ryes_history)
 }
 
 // A line that fits is left alone, so that columns keep their spacing.
