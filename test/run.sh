@@ -7,3 +7,9 @@ printf 'eat crumbs\nmap\nwait 36\nwait 36\n' > moves
 "$PROGRAM" --seed 1 < moves > second
 cmp first second
 grep -q 'THE RYE WINS' first
+
+# A huge line and one that isn't UTF-8 are just nonsense, and the game goes on.
+{ head -c 10000000 /dev/zero | tr '\0' 'x'; printf '\n\377\376\neat crumbs\n'; } > noise
+"$PROGRAM" --seed 1 < noise > answers
+test "$(grep -c "beyond a starter" answers)" = 2
+grep -q '^00:10 in your jar' answers

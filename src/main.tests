@@ -1,0 +1,39 @@
+// These tests run the real main on a simulated machine.
+import server/scenarios { run_command }
+
+fn with_game(scene: fn()) { scenarios.run(main, autostart: false, scene) }
+
+test "it plays until the input ends, and the last lines are the strokes" with scenarios {
+  with_game(() => {
+    run = run_command("--seed 1", input: "eat oats\r\nwait")
+    expect run.exit_code == 0 and run.stderr == ""
+    expect run.stdout.starts_with("\nFIRST TO RISE, kitchen 1\n")
+    expect run.stdout.ends_with("\nyou ⠄⠄▄▅▅▆\nrye ⠄⠄▃▄▄▅\n")
+  })
+}
+
+test "it reads no further once you quit or the race is over" with scenarios {
+  with_game(() => {
+    expect run_command("--seed 1", input: "quit\nwait\n")
+      == run_command("--seed 1", input: "quit\n")
+    lost = run_command("--seed 1", input: "wait 36\nhelp\n")
+    expect lost.exit_code == 0 and not lost.stdout.contains("These take a turn")
+  })
+}
+
+test "with no seed it picks one, and says which" with scenarios {
+  with_game(() => {
+    unseeded = run_command("", input: "map\n")
+    seed = unseeded.stdout.lines()[1].trim_prefix("FIRST TO RISE, kitchen ")
+    expect run_command("--seed {seed}", input: "map\n") == unseeded
+  })
+}
+
+test "a bad seed is refused" with scenarios {
+  with_game(() => {
+    for seed in ["rye", "-1", "18446744073709551616"] {
+      run = run_command("--seed {seed}")
+      expect run.exit_code == 2 and run.stdout == ""
+    }
+  })
+}

@@ -1,0 +1,65 @@
+// Whole nights in drawn kitchens, judged only by what the player reads.
+import random
+import ./command { spelled }
+import ./draw { draw_kitchen }
+import ./kitchen { Food }
+import ./place { Place }
+import ./session { Session }
+
+// Plays at random, with enough smears and spills that tins get popped. Most lines are refused.
+fn random_line(edit rng: random.Rng) -> Text {
+  match rng.below(12) {
+    0..=2 => spelled(:eat(rng.choice(Food.all) else panic("there are foods")))
+    3..=8 => spelled(:spill(rng.choice(Place.all) else panic("there are places")))
+    9 => "smear"
+    10 => rng.choice(["cling", "look", "map", "listen", "spill", "help"]) else panic("it has items")
+    else => "wait"
+  }
+}
+
+fn new_session(edit rng: random.Rng) -> Session { Session.new(0, draw_kitchen(edit rng), []) }
+
+// The strokes are two marks for each turn and two for midnight, after a label of four.
+fn turn_of(report: [Text]) -> Int { (report[report.size - 1].char_count() - 6) / 2 }
+
+test "reports fit the screen, and each turn only adds to the strokes" (seed: u64) {
+  var rng = random.new(seed)
+  var session = new_session(edit rng), previous = session.opening()
+  while not session.is_over() {
+    report = session.answer(random_line(edit rng))
+    expect report.all(line => line.char_count() < 80)
+    expect turn_of(report) - turn_of(previous) is 0 | 1
+    for back in 1..=2 {
+      expect report[report.size - back].starts_with(previous[previous.size - back])
+    }
+
+    previous = report
+  }
+}
+
+// For each of one owner's dabs, the turn that a sniff says it peaks on, or none if that has passed.
+fn promised_peaks(report: [Text], owner: Str) -> List<Int?> {
+  report.filter(line => line.starts_with("{owner} dab")).map(line => {
+    if line.contains("past its peak") { return none }
+    if line.contains("at its peak") { return turn_of(report) }
+    count = line.cut_text("It peaks in ").1?.cut(' ').0.to_int() else panic("no count in: {line}")
+    turn_of(report) + count
+  })
+}
+
+test "a dab peaks on the turn that its first sniff promised, whatever happens next" (seed: u64) {
+  var rng = random.new(seed)
+  var session = new_session(edit rng), promises = Map<(Text, Int), Int>()
+  while not session.is_over() {
+    report = session.answer("sniff dabs")
+    for owner in ["Your", "The rye's"] {
+      for at, peak in promised_peaks(report, owner) {
+        promise = promises.get_or_insert((owner, at), peak else -1)
+        expect promise >= 0
+        expect peak == if turn_of(report) <= promise { promise } else { none }
+      }
+    }
+
+    _ = session.answer(random_line(edit rng))
+  }
+}
