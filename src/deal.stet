@@ -23,11 +23,13 @@ fn after_idling(kitchen: Kitchen, turns: Int) -> Race {
   race
 }
 
-// The rye has to be a threat, and copying it mustn't be enough to win.
+// The rye has to be a threat, and copying it mustn't be enough to win. The opening suggests
+// `eat crumbs`, so that mustn't be a trap.
 fn is_good_race(kitchen: Kitchen) -> Bool {
   after_idling(kitchen, Int.max_value()).ending() == :lost
     and not habit_wins(Race.start(), kitchen)
     and find_win(after_idling(kitchen, turns_to_spare), kitchen) is not none
+    and find_win(play_turn(Race.start(), kitchen, :eat(:crumbs)), kitchen) is not none
 }
 
 fn first_good_draw(seed: u64, draws: Int) -> Deal? {

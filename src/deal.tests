@@ -14,3 +14,9 @@ test "a seed with no good draw gets the house kitchen, which can be won" {
   expect fallback.kitchen == deal(0).kitchen
   expect wins(Race.start(), fallback.kitchen, fallback.solution)
 }
+
+test "the first move that the opening suggests can still win" {
+  // These seeds' first good-looking draws are traps.
+  kitchen = deal(each(u64(60), 179, 209)).kitchen
+  expect find_win(play_turn(Race.start(), kitchen, :eat(:crumbs)), kitchen) is not none
+}
