@@ -16,3 +16,24 @@
 4. Nobody moves except by swelling as high as an edge and spilling over it.
 5. Everything keeps rising on every turn, watched or not, and waiting is a turn like any other.
 6. Each report ends with two brushstrokes, fat where we were rising and dry where we'd slumped.
+
+## Other rules that a player would notice
+- You and the rye move at once. If you go for the same food on the same turn you both get it, and you
+  can share a place.
+- Edges only lead toward the bowl. Two in each kitchen are long flops, which skip a stage.
+- Each food in a place can be eaten once. Dust is everywhere and never runs out, but can't be eaten
+  while rising.
+- Height and uneaten food together can't pass 20.
+- A spill with height to spare lands you still at your peak. Any other lands you flat.
+- The cat prowls for one or two turns between beds, and reports give three turns' warning.
+- Salt and sugar stay where they land, and affect both starters, but never a dab.
+- A dab in a place with no shut tin does nothing but lower your peak and bring it sooner.
+- A sniff reaches every dab in the kitchen, the rye's too. A starter's forecast, unlike a dab's,
+  assumes that both starters only wait.
+- In every kitchen the rye wins if you do nothing, and copying its habits doesn't beat it. There's
+  still a win after two wasted turns, or after opening with `eat crumbs`.
+- Following hints from the first turn always wins. Once you stray, a hint may miss a win that exists.
+- A bare `spill` takes the edge if there's only one, or only one that you'll be high enough for.
+- The rye never makes the same remark twice in a night.
+- The program exits with 0 however the race ends, and on `quit` or at the end of the input. It exits
+  with 2 for a bad option or input that can't be read. Nothing is saved.
