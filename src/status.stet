@@ -2,7 +2,7 @@
 import ./habit { route }
 import ./heat { Heat }
 import ./kitchen { Kitchen }
-import ./night { Turn, clock, turns }
+import ./night { Turn, clock, dawn, turns }
 import ./place { Place }
 import ./race { Race, Racer }
 
@@ -53,12 +53,12 @@ pub fn edge_list(race: Race, kitchen: Kitchen) -> Text {
 }
 
 fn cat_warning(heat: Heat, turn: Turn) -> Text? {
-  next = try heat.next_nap(turn)
+  settles = heat.next_nap(turn)?.starts else dawn  // After her last nap, she prowls until dawn.
   nap = heat.nap(turn)
-    else return "The cat is prowling for {turns(next.starts - turn)}: no eating or spilling."
+    else return "The cat is prowling for {turns(settles - turn)}: no eating or spilling."
 
-  if nap.ends - turn > cat_warning_turns { return none }
-  "The cat stirs. In {turns(nap.ends - turn)} she'll be up, and prowl for {next.starts - nap.ends}."
+  if nap.ends >= dawn or nap.ends - turn > cat_warning_turns { return none }
+  "The cat stirs. In {turns(nap.ends - turn)} she'll be up, and prowl for {settles - nap.ends}."
 }
 
 fn tin_notice(race: Race, kitchen: Kitchen) -> Text? {

@@ -1,4 +1,5 @@
 import ./fixtures { galley, played, waits }
+import ./heat { Nap }
 import ./race { Move }
 
 test "the status at midnight" {
@@ -37,4 +38,11 @@ test "the cat gives three turns' warning" {
   expect cat_warning(galley().heat, 7) == "The cat stirs. In 3 turns she'll be up, and prowl for 2."
   expect cat_warning(galley().heat, 11) == "The cat is prowling for 1 turn: no eating or spilling."
   expect cat_warning(galley().heat, 12) is none
+}
+
+test "the cat gives warning of a last prowl, unless it's after dawn" {
+  early = Heat { ..galley().heat, naps: [Nap { bed: :chair, starts: 0, ends: 35 }] }
+  expect cat_warning(early, 33) == "The cat stirs. In 2 turns she'll be up, and prowl for 1."
+  expect cat_warning(early, 35) == "The cat is prowling for 1 turn: no eating or spilling."
+  expect cat_warning(Heat { ..early, naps: [Nap { bed: :chair, starts: 0, ends: 36 }] }, 35) is none
 }
