@@ -24,7 +24,7 @@
 - Each food in a place can be eaten once. Dust is everywhere and never runs out, but can't be eaten
   while rising.
 - Height and uneaten food together can't pass 20.
-- A spill with height to spare lands you still at your peak. Any other lands you flat.
+- A spill from your peak, with height to spare, lands you still at your peak. Any other lands you flat.
 - The cat prowls for one or two turns between beds, and reports give three turns' warning.
 - Salt and sugar stay where they land, and affect both starters, but never a dab.
 - A dab in a place with no shut tin does nothing but lower your peak and bring it sooner.
