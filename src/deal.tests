@@ -1,3 +1,5 @@
+import ./fixtures { fingerprint, inventory }
+
 test "each seed deals its own kitchen, the same every time, where the rye is a threat" {
   set_time_limit(120s)
   var seen = List<Kitchen>()
@@ -19,4 +21,41 @@ test "the first move that the opening suggests can still win" {
   // These seeds' first good-looking draws are traps.
   kitchen = deal(each(u64(60), 179, 209)).kitchen
   expect find_win(play_turn(Race.start(), kitchen, :eat(:crumbs)), kitchen) is not none
+}
+
+// Players come back to a kitchen by its seed, so these answers must never change. They depend on
+// the draw, and also on the rules, the rye's habits and the search, which decide what's thrown
+// back.
+test "kitchen 1 is the one that it has always been" {
+  expect inventory(deal(1).kitchen) == [
+    "jar>rack 5, jar>shelf 6, rack>cupboard 7, shelf>sill 6, cupboard>larder 6, "
+      + "cupboard>drainer 8, sill>drainer 6, larder>breadbin 6, drainer>counter 8, "
+      + "breadbin>chair 8, breadbin>trolley 7, counter>trolley 8, chair>bowl 8, trolley>bowl 7, "
+      + "shelf>larder 14, breadbin>bowl 14",
+    "jar crumbs, jar oats, rack flour, rack oats, shelf crumbs, shelf oats, shelf jam, "
+      + "cupboard oats, cupboard jam, sill crumbs, sill oats, sill jam, larder flour, larder oats, "
+      + "larder crumbs, drainer jam, drainer crumbs, drainer flour, breadbin crumbs, breadbin jam, "
+      + "breadbin flour, counter flour, counter jam, chair crumbs, chair oats, chair flour, "
+      + "trolley jam, trolley flour",
+    "salt rack>larder, salt sill>breadbin, salt cupboard>trolley, sugar drainer>counter",
+    "radiator 0 7 12",
+    "dishwasher 11 15 19",
+    "breadbin 0-8, larder 9-18, chair 20-25, sill 27-35, drainer 36-41",
+  ]
+}
+
+fn twenty_deals_from(first: u64) -> Text {
+  fingerprint(List.filled_by(20, at => deal(first + u64(at)).kitchen))
+}
+
+test "a hundred seeds deal the kitchens that they always have" {
+  set_time_limit(120s)
+  (first, expected) = each(
+    (u64(0), "76f3ba47c0b4e9b3"),
+    (20, "aedd9cd375a6bfac"),
+    (40, "d449516c44761e47"),
+    (99_980, "0b006ffff860cb80"),
+    (u64.max_value() - 19, "2d248b184185d52b"),
+  )
+  expect twenty_deals_from(first) == expected
 }

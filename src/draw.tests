@@ -1,3 +1,5 @@
+import ./fixtures { fingerprint }
+
 fn drawn(seed: u64) -> Kitchen {
   var rng = random.new(seed)
   draw_kitchen(edit rng)
@@ -29,4 +31,9 @@ test "the cat really changes beds, and never prowls for longer than a cling last
   }
 
   expect naps[0].starts == 0 and naps[naps.size - 1].ends >= dawn - 1
+}
+
+// Players come back to a kitchen by its seed, so this answer must never change.
+test "a thousand seeds draw what they always have" {
+  expect fingerprint(List.filled_by(1000, seed => drawn(u64(seed)))) == "c39a736f39cebe16"
 }

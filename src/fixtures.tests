@@ -1,5 +1,7 @@
 // A small kitchen for tests. It's cool all night, apart from the cat's bed on the trolley, and she
 // prowls on turns 10 and 11.
+import codec
+import sha256 { sha256 }
 import ./heat { Cycle, Heat, Nap }
 import ./kitchen { Edge, Kitchen, Snack, Tin }
 import ./race { Move, Race }
@@ -50,3 +52,20 @@ pub fn played(moves: [Move], start: Race = Race.start(), kitchen: Kitchen = gall
 }
 
 pub fn waits(count: Size) -> List<Move> { List.filled(count, Move.wait) }
+
+// All that there is in a kitchen, in a form that doesn't depend on the names of its fields.
+pub fn inventory(kitchen: Kitchen) -> List<Text> {
+  heat = kitchen.heat
+  [
+    kitchen.edges.map(edge => "{edge.from}>{edge.to} {edge.rim}").join(", "),
+    kitchen.snacks.map(snack => "{snack.place} {snack.food}").join(", "),
+    kitchen.tins.map(tin => "{tin.contents} {tin.place}>{tin.target}").join(", "),
+    "radiator {heat.radiator.starts} {heat.radiator.stops} {heat.radiator.cold}",
+    "dishwasher {heat.dishwasher.starts} {heat.dishwasher.stops} {heat.dishwasher.cold}",
+    heat.naps.map(nap => "{nap.bed} {nap.starts}-{nap.ends}").join(", "),
+  ]
+}
+
+pub fn fingerprint(kitchens: [Kitchen]) -> Text {
+  codec.hex(sha256(kitchens.flat_map(inventory).join("\n"))[..8])
+}
