@@ -1,4 +1,5 @@
-import ./fixtures { fingerprint, inventory }
+import ./fixtures { fingerprint, inventory, waits }
+import ./habit { habitual_move }
 
 test "each seed deals its own kitchen, the same every time, where the rye is a threat" {
   set_time_limit(120s)
@@ -21,6 +22,24 @@ test "the first move that the opening suggests can still win" {
   // These seeds' first good-looking draws are traps.
   kitchen = deal(each(u64(60), 179, 209)).kitchen
   expect find_win(play_turn(Race.start(), kitchen, :eat(:crumbs)), kitchen) is not none
+}
+
+test "copying the rye's habits doesn't beat it" {
+  // These seeds each first draw a kitchen whose only fault is that it does.
+  kitchen = deal(each(u64(0), 4, 13)).kitchen
+  var race = Race.start()
+  while race.ending() is none {
+    race = play_turn(race, kitchen, habitual_move(race, kitchen, race.you))
+  }
+
+  expect race.ending() != :won
+}
+
+test "there's still a win after two wasted turns" {
+  // Seeds 1 and 2 first draw a kitchen with no turn to spare, and 14 and 24 a kitchen with one.
+  kitchen = deal(each(u64(1), 2, 14, 24)).kitchen
+  late = play_turn(play_turn(Race.start(), kitchen, :wait), kitchen, :wait)
+  expect find_win(late, kitchen) is some(moves) and wins(Race.start(), kitchen, waits(2) + moves)
 }
 
 // Players come back to a kitchen by its seed, so these answers must never change. They depend on
