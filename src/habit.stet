@@ -1,15 +1,19 @@
 // How the rye plays. It's competent but incurious: it goes round salt that has already fallen, and
 // takes no notice of where the warmth is going or of dabs that have yet to peak.
+import ./dough { Amount, max_height }
 import ./kitchen { Edge, Food, Kitchen, Tin }
 import ./place { Place }
 import ./race { Move, Race, Starter }
 
 // Effort is measured in half turns, which is what one unit of height takes in a cool place.
 const spill_effort = 2
+const max_edge_effort = spill_effort + 2 * max_height
 
 pub data Route { edges: List<Edge>, effort: Int }
 
-fn effort(race: Race, kitchen: Kitchen, edge: Edge, head_start: Int) -> Int {
+fn effort(race: Race, kitchen: Kitchen, edge: Edge, head_start: Amount) -> Int {
+  claim 0 <= result <= max_edge_effort
+
   rise = max(edge.rim - head_start, 0)
   if race.is_covered(kitchen, edge.from, :salt) { return spill_effort + 2 * rise }
 
@@ -27,9 +31,13 @@ pub fn route(race: Race, kitchen: Kitchen, starter: Starter) -> Route? {
   var best = Map<Place, Route>()
   best[:bowl] = Route { edges: [], effort: 0 }
   for place in reverse Place.all {
+    invariant efforts_are_bounded(best)
+
     if place.stage < starter.place.stage { break }
     head_start = if place == starter.place { starter.dough.peak_height() } else { 0 }
     for edge in kitchen.edges {
+      invariant efforts_are_bounded(best)
+
       if edge.from != place { continue }
       onward = best.get(edge.to) else continue
       total = effort(race, kitchen, edge, head_start) + onward.effort
@@ -39,6 +47,13 @@ pub fn route(race: Race, kitchen: Kitchen, starter: Starter) -> Route? {
   }
 
   best.get(starter.place)
+}
+
+// A way has at most one edge for each stage that's left, so its effort can't overflow.
+spec fn efforts_are_bounded(best: Map<Place, Route>) -> Bool {
+  every place, way in best {
+    0 <= way.effort <= max_edge_effort * (Place.bowl.stage - place.stage)
+  }
 }
 
 // The smallest meal that makes up the shortfall, or else the largest that there is.

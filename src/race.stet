@@ -37,7 +37,9 @@ pub data Starter {
   dabs: List<Dab> = [],
 }
 
+// A turn adds at most one snack or one dab to a starter, so a race can't outgrow its lists.
 pub data Race { turn: Turn, you: Starter, rye: Starter }
+  where you.eaten.size + you.dabs.size <= turn and rye.eaten.size + rye.dabs.size <= turn
 
 // The rye is already out, one spill ahead.
 pub fn Race.start() -> Race {
@@ -164,6 +166,9 @@ fn Race.moved(self, kitchen: Kitchen, starter: Starter, move: Move) -> Starter {
 pub fn Race.after(self, kitchen: Kitchen, yours: Move, ryes: Move) -> Race {
   require @ending() is none
   require @allows(kitchen, @you, yours), @allows(kitchen, @rye, ryes)
+
+  claim never panics
+  claim terminates
 
   // Nobody moves except by spilling over an edge that they've swelled as high as.
   claim is_fair_travel(kitchen, @you, yours, result.you)

@@ -14,6 +14,9 @@ data Prospect { line: Line, finish: Line }
 
 // Whether these moves are all allowed, and the last of them wins.
 pub fn wins(start: Race, kitchen: Kitchen, moves: [Move]) -> Bool {
+  claim never panics
+  claim terminates
+
   var race = start
   for move in moves {
     if race.ending() is not none or not race.allows(kitchen, race.you, move) { return false }
