@@ -1,6 +1,6 @@
 // The rules of the race. Both starters move at once, and no rule knows which of them it's judging.
 import ./dab { Dab, a_sniff_counts_down, is_next_scent }
-import ./dough { Dough, Pace }
+import ./dough { Dough, Pace, Phase }
 import ./kitchen { Contents, Food, Kitchen, Snack, Tin }
 import ./night { Turn, dawn }
 import ./place { Place }
@@ -83,10 +83,14 @@ pub fn Race.has_popped(self, tin: Tin) -> Bool {
 
 // Salt and sugar stay where they land for the rest of the night.
 pub fn Race.is_covered(self, kitchen: Kitchen, place: Place, contents: Contents) -> Bool {
+  claim result == has_landed(self, kitchen, place, contents)
+
   kitchen.tins.any(tin => tin.target == place and tin.contents == contents and @has_popped(tin))
 }
 
 pub fn Race.pace(self, kitchen: Kitchen, place: Place) -> Pace {
+  claim result == pace_of(self, kitchen, place)
+
   if @is_covered(kitchen, place, :salt) { return salted_pace }
   boost = if @is_covered(kitchen, place, :sugar) { sugar_boost } else { 0 }
   kitchen.heat.warmth(place, @turn).pace + boost
@@ -177,14 +181,13 @@ pub fn Race.after(self, kitchen: Kitchen, yours: Move, ryes: Move) -> Race {
   // Every move takes one turn, even a wait.
   claim result.turn == @turn + 1
 
-  // Rising dough goes on rising through a wait, unless salt falls on it during that turn.
-  claim if yours == :wait {
-    keeps_rising(@you, result.you, @salt_falls(kitchen, result, @you.place))
-  }
+  // Rising dough gets higher on every turn, unless salt falls on it or a dab takes its last food.
+  claim keeps_rising(@you, yours, result.you, is_salted(self, kitchen, result, result.you.place))
+  claim keeps_rising(@rye, ryes, result.rye, is_salted(self, kitchen, result, result.rye.place))
 
-  claim if ryes == :wait {
-    keeps_rising(@rye, result.rye, @salt_falls(kitchen, result, @rye.place))
-  }
+  // Exactly how far each starter rises or slumps, and what a spill leaves of it.
+  claim swells_by_the_rules(self, kitchen, result, @you, yours, result.you)
+  claim swells_by_the_rules(self, kitchen, result, @rye, ryes, result.rye)
 
   // Nobody gets height for nothing.
   claim is_earned(@you, yours, result.you), is_earned(@rye, ryes, result.rye)
@@ -211,8 +214,77 @@ spec fn is_fair_travel(kitchen: Kitchen, before: Starter, move: Move, after: Sta
   }
 }
 
-spec fn keeps_rising(before: Starter, after: Starter, was_salted: Bool) -> Bool {
-  before.dough.food == 0 or after.dough.height > before.dough.height or was_salted
+spec fn keeps_rising(before: Starter, move: Move, after: Starter, was_salted: Bool) -> Bool {
+  before.dough.food == 0
+    or after.dough.height > before.dough.height
+    or was_salted
+    or (move == :smear and before.dough.food <= 2)
+}
+
+// These specs spell out the numbers that the player is told, so that a slip in a constant is
+// caught.
+spec fn has_landed(race: Race, kitchen: Kitchen, place: Place, contents: Contents) -> Bool {
+  any tin in kitchen.tins {
+    tin.target == place
+      and tin.contents == contents
+      and (has_spent_dab(race.you, tin.place) or has_spent_dab(race.rye, tin.place))
+  }
+}
+
+spec fn has_spent_dab(starter: Starter, place: Place) -> Bool {
+  any dab in starter.dabs { dab.place == place and dab.dough.food == 0 }
+}
+
+spec fn is_salted(race: Race, kitchen: Kitchen, next: Race, place: Place) -> Bool {
+  has_landed(next, kitchen, place, :salt) and not has_landed(race, kitchen, place, :salt)
+}
+
+spec fn pace_of(race: Race, kitchen: Kitchen, place: Place) -> Int {
+  if has_landed(race, kitchen, place, :salt) { return 1 }
+  by_warmth = match kitchen.heat.warmth(place, race.turn) {
+    :cool => 2
+    :warm => 3
+    :hot => 4
+  }
+
+  if has_landed(race, kitchen, place, :sugar) { by_warmth + 2 } else { by_warmth }
+}
+
+spec fn swells_by_the_rules(
+  race: Race,
+  kitchen: Kitchen,
+  next: Race,
+  before: Starter,
+  move: Move,
+  after: Starter,
+) -> Bool {
+  was = before.dough
+  food = match move {
+    :eat(meal) => was.food + meal.size
+    :smear => max(was.food - 2, 0)
+    :wait | :cling | :spill(_) => was.food
+  }
+
+  rise = min(food, pace_of(race, kitchen, before.place))
+  (unsalted_height, has_sagged) = match move {
+    :wait if food == 0 => (max(was.height - 2, 0), true)
+    :wait | :eat(_) | :smear if food > 0 => (was.height + rise, false)
+    :spill(to) if was.phase() == :peak =>
+      (was.height - (kitchen.rim(before.place, to) else 0), false)
+    :spill(_) => (0, true)
+    else => (was.height, was.has_sagged)  // A cling, or a smear that took the last of the food.
+  }
+
+  height = if is_salted(race, kitchen, next, after.place) { 0 } else { unsalted_height }
+  phase = if food > rise {
+    Phase.rising
+  } else if has_sagged or height == 0 {
+    :slumped
+  } else {
+    :peak
+  }
+
+  after.dough.height == height and after.dough.food == food - rise and after.dough.phase() == phase
 }
 
 spec fn is_earned(before: Starter, move: Move, after: Starter) -> Bool {
