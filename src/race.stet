@@ -54,6 +54,10 @@ pub fn Race.starter(self, racer: Racer) -> read Starter {
 }
 
 pub fn Race.ending(self) -> Ending? {
+  claim (result == :won) == (@you.place == :bowl and @rye.place != :bowl)
+  claim (result == :lost) == (@rye.place == :bowl and @you.place != :bowl)
+  claim (result is none) == (@you.place != :bowl and @rye.place != :bowl and @turn < 36)
+
   match (@you.place == :bowl, @rye.place == :bowl) {
     (true, true) => :marbled
     (true, false) => :won
@@ -103,6 +107,8 @@ pub fn Race.salt_falls(self, kitchen: Kitchen, next: Race, place: Place) -> Bool
 
 // Says why the starter can't make this move now, or returns none if it can.
 pub fn Race.refusal(self, kitchen: Kitchen, starter: Starter, move: Move) -> Refusal? {
+  claim (result is none) == is_legal(self, kitchen, starter, move)
+
   dough = starter.dough
   match move {
     :wait => {}
@@ -192,6 +198,14 @@ pub fn Race.after(self, kitchen: Kitchen, yours: Move, ryes: Move) -> Race {
   // Nobody gets height for nothing.
   claim is_earned(@you, yours, result.you), is_earned(@rye, ryes, result.rye)
 
+  // A meal uses up its snack, a cling uses up grip and a smear leaves a dab. No other move does.
+  claim leaves_its_mark(@you, yours, result.you), leaves_its_mark(@rye, ryes, result.rye)
+
+  // Salt and sugar stay where they land.
+  claim every place: Place, contents: Contents {
+    if has_landed(self, kitchen, place, contents) { has_landed(result, kitchen, place, contents) }
+  }
+
   // Whatever anyone does, every dab stays where it is and keeps to the time that a sniff gave.
   claim dabs_keep_time(kitchen, @turn, @you, result.you)
   claim dabs_keep_time(kitchen, @turn, @rye, result.rye)
@@ -205,6 +219,26 @@ pub fn Race.after(self, kitchen: Kitchen, yours: Move, ryes: Move) -> Race {
   if @salt_falls(kitchen, next, next.you.place) { next.you.dough = next.you.dough.flattened() }
   if @salt_falls(kitchen, next, next.rye.place) { next.rye.dough = next.rye.dough.flattened() }
   next
+}
+
+spec fn is_legal(race: Race, kitchen: Kitchen, starter: Starter, move: Move) -> Bool {
+  dough = starter.dough
+  is_cat_asleep = any nap in kitchen.heat.naps { nap.starts <= race.turn < nap.ends }
+  match move {
+    :wait => true
+    :eat(food) => {
+      snack = Snack { place: starter.place, food }
+      is_left = kitchen.snacks.has(snack) and not (race.you.eaten + race.rye.eaten).has(snack)
+      is_on_offer = if food == :dust { dough.food == 0 } else { is_left }
+      is_cat_asleep and is_on_offer and dough.height + dough.food + food.size <= 20
+    }
+    :cling => dough.phase() == :peak and starter.grip > 0
+    :smear => dough.food > 0
+    :spill(to) => is_cat_asleep
+      and dough.food == 0
+      and kitchen.rim(starter.place, to) is some(rim)
+      and rim <= dough.height
+  }
 }
 
 spec fn is_fair_travel(kitchen: Kitchen, before: Starter, move: Move, after: Starter) -> Bool {
@@ -290,6 +324,23 @@ spec fn swells_by_the_rules(
 spec fn is_earned(before: Starter, move: Move, after: Starter) -> Bool {
   meal = if move is :eat(food) { food.size } else { 0 }
   after.dough.height + after.dough.food <= before.dough.height + before.dough.food + meal
+}
+
+spec fn leaves_its_mark(before: Starter, move: Move, after: Starter) -> Bool {
+  has_right_snacks = if move is :eat(food) and food != :dust {
+    after.eaten == before.eaten + [Snack { place: before.place, food }]
+  } else {
+    after.eaten == before.eaten
+  }
+
+  has_right_dabs = if move == :smear {
+    after.dabs.size == before.dabs.size + 1 and after.dabs[before.dabs.size].place == before.place
+  } else {
+    after.dabs.size == before.dabs.size
+  }
+
+  grip = if move is :spill(_) { 2 } else if move == :cling { before.grip - 1 } else { before.grip }
+  has_right_snacks and has_right_dabs and after.grip == grip
 }
 
 spec fn dabs_keep_time(kitchen: Kitchen, turn: Turn, before: Starter, after: Starter) -> Bool {
