@@ -3,8 +3,9 @@ import random
 import ./draw { draw_kitchen }
 import ./habit { play_turn }
 import ./kitchen { Kitchen }
-import ./race { Move, Race }
-import ./search { find_win, habit_wins, wins }
+import ./night { Turn, dawn }
+import ./race { Ending, Move, Race }
+import ./search { ending_if_copied, find_win, habit_wins, is_win, wins }
 
 // About one drawn kitchen in three makes a good race, so it's very rare for all of these to fail.
 const draws_per_seed = 64
@@ -14,19 +15,58 @@ const turns_to_spare = 2
 
 pub type Deal { pub readonly kitchen: Kitchen, pub readonly solution: List<Move> }
   // No kitchen is dealt without the moves that beat the rye in it.
-  claim wins(Race.start(), @kitchen, @solution)
+  claim is_win(Race.start(), @kitchen, @solution)
+
+  // There's still a win after two wasted turns, and after the first move that the opening suggests.
+  claim has_win_from(Race.start(), @kitchen, [:wait, :wait])
+  claim has_win_from(Race.start(), @kitchen, [:eat(:crumbs)])
+
+  // The rye wins if you only wait, and copying its habits doesn't beat it.
+  claim ending_if_idle(Race.start(), @kitchen) == :lost
+  claim ending_if_copied(Race.start(), @kitchen) != :won
+
+// Whether some win begins with these moves.
+spec fn has_win_from(race: Race, kitchen: Kitchen, opening: [Move]) -> Bool {
+  first = opening.first() else return any moves: List<Move> { is_win(race, kitchen, moves) }
+  race.ending() is none
+    and race.allows(kitchen, race.you, first)
+    and has_win_from(play_turn(race, kitchen, first), kitchen, opening[1..])
+}
+
+spec fn ending_if_idle(race: Race, kitchen: Kitchen) -> Ending {
+  decreases dawn - race.turn
+
+  race.ending() else ending_if_idle(play_turn(race, kitchen, :wait), kitchen)
+}
 
 // The race after you've done nothing for some turns, or until it ended.
-fn after_idling(kitchen: Kitchen, turns: Int) -> Race {
+fn after_idling(kitchen: Kitchen, turns: Turn) -> Race {
+  claim ending_if_idle(result, kitchen) == ending_if_idle(Race.start(), kitchen)
+  claim if has_win_from(result, kitchen, []) {
+    has_win_from(Race.start(), kitchen, idle_moves(turns))
+  }
+
   var race = Race.start()
-  while race.turn < turns and race.ending() is none { race = play_turn(race, kitchen, :wait) }
+  while race.turn < turns and race.ending() is none {
+    invariant race.turn <= turns and race.you.place == :jar
+    invariant ending_if_idle(race, kitchen) == ending_if_idle(Race.start(), kitchen)
+    invariant has_win_from(race, kitchen, idle_moves(turns - race.turn))
+      == has_win_from(Race.start(), kitchen, idle_moves(turns))
+
+    race = play_turn(race, kitchen, :wait)
+  }
+
   race
+}
+
+spec fn idle_moves(count: Int) -> [Move] {
+  if count <= 0 { [] } else { [Move.wait] + idle_moves(count - 1) }
 }
 
 // The rye has to be a threat, and copying it mustn't be enough to win. The opening suggests
 // `eat crumbs`, so that mustn't be a trap.
 fn is_good_race(kitchen: Kitchen) -> Bool {
-  after_idling(kitchen, Int.max_value()).ending() == :lost
+  after_idling(kitchen, dawn).ending() == :lost
     and not habit_wins(Race.start(), kitchen)
     and find_win(after_idling(kitchen, turns_to_spare), kitchen) is not none
     and find_win(play_turn(Race.start(), kitchen, :eat(:crumbs)), kitchen) is not none

@@ -27,21 +27,25 @@ fn effort(race: Race, kitchen: Kitchen, edge: Edge, head_start: Amount) -> Int {
 
 // The way to the bowl that looks easiest. Returns none if there's no way.
 pub fn route(race: Race, kitchen: Kitchen, starter: Starter) -> Route? {
+  claim never panics
+  claim terminates
+
   // Edges only lead to later stages, so one pass back from the bowl settles every place.
   var best = Map<Place, Route>()
   best[:bowl] = Route { edges: [], effort: 0 }
   for place in reverse Place.all {
-    invariant efforts_are_bounded(best)
+    invariant are_bounded(best)
 
     if place.stage < starter.place.stage { break }
     head_start = if place == starter.place { starter.dough.peak_height() } else { 0 }
     for edge in kitchen.edges {
-      invariant efforts_are_bounded(best)
+      invariant are_bounded(best)
 
       if edge.from != place { continue }
       onward = best.get(edge.to) else continue
       total = effort(race, kitchen, edge, head_start) + onward.effort
       if best.get(place) is some(known) and known.effort <= total { continue }
+      proof pigeonhole_in_range(best.keys(), key => Int(key), 0, Place.all.size)
       best[place] = Route { edges: [edge] + onward.edges, effort: total }
     }
   }
@@ -49,10 +53,11 @@ pub fn route(race: Race, kitchen: Kitchen, starter: Starter) -> Route? {
   best.get(starter.place)
 }
 
-// A way has at most one edge for each stage that's left, so its effort can't overflow.
-spec fn efforts_are_bounded(best: Map<Place, Route>) -> Bool {
+// A way has at most one edge for each stage that's left, so nothing about it can overflow.
+spec fn are_bounded(best: Map<Place, Route>) -> Bool {
   every place, way in best {
-    0 <= way.effort <= max_edge_effort * (Place.bowl.stage - place.stage)
+    way.edges.size <= Place.bowl.stage - place.stage
+      and 0 <= way.effort <= max_edge_effort * way.edges.size
   }
 }
 
@@ -93,6 +98,8 @@ fn wishes(race: Race, kitchen: Kitchen, starter: Starter) -> List<Move> {
 
 // What the rye would do in this starter's place.
 pub fn habitual_move(race: Race, kitchen: Kitchen, starter: Starter) -> Move {
+  claim never panics
+  claim terminates
   claim race.allows(kitchen, starter, result)
 
   for move in wishes(race, kitchen, starter) {
@@ -106,5 +113,16 @@ pub fn habitual_move(race: Race, kitchen: Kitchen, starter: Starter) -> Move {
 pub fn play_turn(race: Race, kitchen: Kitchen, yours: Move) -> Race {
   require race.ending() is none, race.allows(kitchen, race.you, yours)
 
+  claim never panics
+  claim terminates
+  claim is_turn(race, kitchen, yours, result)
+
   race.after(kitchen, yours, habitual_move(race, kitchen, race.rye))
+}
+
+// One turn of the game: your move is allowed, and it's played by the rules against the rye's.
+pub spec fn is_turn(race: Race, kitchen: Kitchen, yours: Move, next: Race) -> Bool {
+  race.ending() is none
+    and race.allows(kitchen, race.you, yours)
+    and next == race.after(kitchen, yours, habitual_move(race, kitchen, race.rye))
 }

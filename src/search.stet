@@ -1,7 +1,8 @@
 // Looks for a way to beat the rye. It's a beam search, so it can miss a win that exists.
 import ./habit { habitual_move, play_turn, route }
 import ./kitchen { Kitchen }
-import ./race { Move, Race }
+import ./night { dawn }
+import ./race { Ending, Move, Race }
 
 // How many lines of play are kept from one turn to the next.
 const beam_width = 8
@@ -13,12 +14,22 @@ data Line { moves: List<Move>, race: Race }
 data Prospect { line: Line, finish: Line }
 
 // Whether these moves are all allowed, and the last of them wins.
+pub spec fn is_win(race: Race, kitchen: Kitchen, moves: [Move]) -> Bool {
+  first = moves.first() else return race.ending() == :won
+  race.ending() is none
+    and race.allows(kitchen, race.you, first)
+    and is_win(play_turn(race, kitchen, first), kitchen, moves[1..])
+}
+
 pub fn wins(start: Race, kitchen: Kitchen, moves: [Move]) -> Bool {
   claim never panics
   claim terminates
+  claim result == is_win(start, kitchen, moves)
 
   var race = start
-  for move in moves {
+  for at, move in moves {
+    invariant is_win(race, kitchen, moves[at..]) == is_win(start, kitchen, moves)
+
     if race.ending() is not none or not race.allows(kitchen, race.you, move) { return false }
     race = play_turn(race, kitchen, move)
   }
@@ -37,8 +48,20 @@ fn Line.play(edit self, kitchen: Kitchen, move: Move) {
   @moves.push(move)
 }
 
+// How the race ends if you play the rest of it as the rye would.
+pub spec fn ending_if_copied(race: Race, kitchen: Kitchen) -> Ending {
+  decreases dawn - race.turn
+
+  if race.ending() is some(ending) { return ending }
+  ending_if_copied(play_turn(race, kitchen, habitual_move(race, kitchen, race.you)), kitchen)
+}
+
 fn finish_by_habit(take line: Line, kitchen: Kitchen) -> Line {
+  claim result.race.ending() == ending_if_copied((old line).race, kitchen)
+
   while line.race.ending() is none {
+    invariant ending_if_copied(line.race, kitchen) == ending_if_copied((old line).race, kitchen)
+
     line.play(kitchen, habitual_move(line.race, kitchen, line.race.you))
   }
 
@@ -58,7 +81,7 @@ fn rank(finish: Race, kitchen: Kitchen) -> (Int, Int) {
 }
 
 pub fn find_win(start: Race, kitchen: Kitchen) -> List<Move>? {
-  claim if result is some(moves) { wins(start, kitchen, moves) }
+  claim if result is some(moves) { is_win(start, kitchen, moves) }
 
   var beam: List<Line> = [Line { moves: [], race: start }], best: List<Move>? = none
   while not beam.is_empty() {
