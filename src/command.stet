@@ -4,11 +4,13 @@ import ./night { dawn }
 import ./place { Place }
 import ./race { Move }
 
+pub type WaitCount = Int where 1 <= it <= dawn
+
 pub type Command =
   | play(Move)
-  | wait_for(Int)    // Waits for up to this many turns.
-  | eat_something    // `eat`, with no food named.
-  | spill_somewhere  // `spill`, with no place named.
+  | wait_for(WaitCount)  // Waits for up to this many turns.
+  | eat_something        // `eat`, with no food named.
+  | spill_somewhere      // `spill`, with no place named.
   | sniff(Subject)
   | look
   | listen
@@ -60,8 +62,7 @@ fn parse_wait(words: [Text]) -> Command {
   if words.is_empty() { return :play(:wait) }
   [word] = words else fail Confusion.bad_count
   count = word.to_int() else fail Confusion.bad_count
-  if not (1 <= count <= dawn) { fail Confusion.bad_count }
-  :wait_for(count)
+  :wait_for(WaitCount.of(count) else fail Confusion.bad_count)
 }
 
 pub fn parse(line: Str) -> Command {

@@ -21,6 +21,16 @@ fn print_report(lines: [Text]) {
 }
 
 fn play(seed: u64) {
+  // There's one session, and it's played in the kitchen that the seed deals.
+  claim Session.new.calls.size == 1
+  claim before Session.new(named, kitchen, plan) {
+    named == seed
+      and last deal(dealt_seed, _) returned dealt
+      and dealt_seed == seed
+      and kitchen == dealt.kitchen
+      and plan == dealt.solution
+  }
+
   dealt = deal(seed)
   var session = Session.new(seed, dealt.kitchen, dealt.solution), input = io.stdin()
   print_report(session.opening())

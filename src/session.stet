@@ -1,13 +1,14 @@
 // One night's play: it takes each line that the player types, and returns the report.
 import unicode/wrapping
 import ./brush { stroke }
-import ./command { Command, parse, spelled }
+import ./command { Command, WaitCount, parse, spelled }
 import ./dough { Dough }
-import ./habit { play_turn }
+import ./habit { is_turn, play_turn }
 import ./heckler { Heckler }
 import ./kitchen { Kitchen }
 import ./news { Event, events }
 import ./night { clock }
+import ./place { Place }
 import ./prose
 import ./race { Move, Race }
 import ./search { find_win }
@@ -20,15 +21,32 @@ pub type Session {
   seed: u64,
   kitchen: Kitchen,
   race: Race,
+  moves: ProofOnly<List<Move>>,  // Every move that you've made.
   your_history: List<Dough>,
   ryes_history: List<Dough>,
   plan: List<Move>,  // The rest of a known win, or empty if you've strayed from it.
   heckler: Heckler,
   has_quit: Bool,
 }
+  // The race is just what your moves have made of it since midnight, a turn at a time.
+  claim replay(@kitchen, @moves) == @race and @moves.size == @race.turn
+
+  // No move is ever taken back, and the kitchen stays the one that the seed dealt.
+  claim every method {
+    (old @moves).is_prefix_of(@moves) and @kitchen == old @kitchen and @seed == old @seed
+  }
+
   // Each stroke covers every turn so far, and ends with how that starter is now.
   claim @your_history.size == @race.turn + 1 and @your_history[@race.turn] == @race.you.dough
   claim @ryes_history.size == @race.turn + 1 and @ryes_history[@race.turn] == @race.rye.dough
+
+// The race after these moves, or none if the rules refuse one of them.
+spec fn replay(kitchen: Kitchen, moves: [Move]) -> Race? {
+  last = moves.last() else return Race.start()
+  race = try replay(kitchen, moves[..moves.size - 1])
+  if race.ending() is not none or not race.allows(kitchen, race.you, last) { return none }
+  play_turn(race, kitchen, last)
+}
 
 pub fn Session.new(seed: u64, kitchen: Kitchen, plan: [Move]) -> Session {
   race = Race.start()
@@ -36,6 +54,7 @@ pub fn Session.new(seed: u64, kitchen: Kitchen, plan: [Move]) -> Session {
     seed,
     kitchen,
     race,
+    moves: proof_only([]),
     your_history: [race.you.dough],
     ryes_history: [race.rye.dough],
     plan,
@@ -56,6 +75,10 @@ pub fn Session.answer(edit self, line: Str) -> List<Text> {
   require not @is_over()
   claim @ends_with_strokes(result)
 
+  // Nonsense changes nothing, and a command plays just the moves that it asks for.
+  claim if parse(line) fails _ { identical(self, old self) }
+  claim if parse(line) returns command { @has_obeyed(old self, command) }
+
   command = parse(line) catch confusion { return @report([prose.puzzlement(confusion)]) }
   paragraphs = @obey(command)
   @report(paragraphs)
@@ -75,6 +98,30 @@ spec fn Session.ends_with_strokes(self, lines: [Text]) -> Bool {
     and lines[lines.size - 1] == labeled("rye", @ryes_history)
 }
 
+spec fn Session.has_obeyed(self, before: Session, command: Command) -> Bool {
+  if @has_quit != (before.has_quit or command == :quit) { return false }
+  is_unchanged = @race == before.race and @moves == before.moves
+  match command {
+    :play(move) => @has_attempted(before, move)
+    :wait_for(count) => @has_waited(before, count)
+    :spill_somewhere => is_unchanged or any to: Place { @has_attempted(before, :spill(to)) }
+    :eat_something | :sniff(_) | :look | :listen | :map | :hint | :help | :quit => is_unchanged
+  }
+}
+
+// A move that the rules allow takes one turn, and one that they refuse changes nothing.
+spec fn Session.has_attempted(self, before: Session, move: Move) -> Bool {
+  if not before.race.allows(@kitchen, before.race.you, move) { return identical(self, before) }
+  @moves == before.moves + [move] and is_turn(before.race, @kitchen, move, @race)
+}
+
+// Only your peak or the end of the race cuts a wait short.
+spec fn Session.has_waited(self, before: Session, count: Int) -> Bool {
+  waited = @moves.size - before.moves.size
+  (waited == count or (1 <= waited < count and (@is_over() or @race.you.dough.phase() == :peak)))
+    and every at in before.moves.size..@moves.size { @moves[at] == :wait }
+}
+
 // A line that fits is left alone, so that columns keep their spacing.
 fn wrapped(paragraph: Text) -> List<Text> {
   if paragraph.char_count() <= line_width { return [paragraph] }
@@ -82,6 +129,8 @@ fn wrapped(paragraph: Text) -> List<Text> {
 }
 
 fn Session.obey(edit self, command: Command) -> List<Text> {
+  claim @has_obeyed(old self, command)
+
   match command {
     :play(move) => @attempt(move)
     :wait_for(count) => @wait_for(count)
@@ -118,9 +167,14 @@ fn Session.spill_somewhere(edit self) -> List<Text> {
 }
 
 // Stops early at your peak, so that a long wait never costs you one.
-fn Session.wait_for(edit self, count: Int) -> List<Text> {
+fn Session.wait_for(edit self, count: WaitCount) -> List<Text> {
+  claim @has_waited(old self, count)
+
   var happened = List<Event>()
-  for _ in 0..count {
+  for waited in 0..count {
+    invariant @moves.size == (old @moves).size + waited and (old @moves).is_prefix_of(@moves)
+    invariant every at in (old @moves).size..@moves.size { @moves[at] == :wait }
+
     happened.append(@play(:wait))
     if @is_over() or @race.you.dough.phase() == :peak { break }
   }
@@ -134,6 +188,7 @@ fn Session.play(edit self, move: Move) -> List<Event> {
   @your_history.push(next.you.dough)
   @ryes_history.push(next.rye.dough)
   @race = next
+  @moves = proof_only(@moves + [move])
   if @plan.first() == move { _ = @plan.remove(0) } else { @plan.clear() }
   happened
 }
