@@ -11,7 +11,7 @@ import ./night { clock }
 import ./place { Place }
 import ./prose
 import ./race { Move, Race }
-import ./search { find_win }
+import ./search { find_win, is_win }
 import ./senses
 import ./status { edge_list, food_list, status }
 
@@ -40,6 +40,21 @@ pub type Session {
   claim @your_history.size == @race.turn + 1 and @your_history[@race.turn] == @race.you.dough
   claim @ryes_history.size == @race.turn + 1 and @ryes_history[@race.turn] == @race.rye.dough
 
+  // Each earlier entry is how that starter really was on that turn.
+  claim every turn in 0..@race.turn {
+    replay(@kitchen, @moves[..turn]) is some(then)
+      and @your_history[turn] == then.you.dough
+      and @ryes_history[turn] == then.rye.dough
+  }
+
+  // A hint never misleads, and the plan that it comes from lasts for as long as you follow it.
+  claim @plan.is_empty() or is_win(@race, @kitchen, @plan)
+  claim every method {
+    if not (old @plan).is_empty() and @moves.is_prefix_of(old @moves + old @plan) {
+      @moves + @plan == old @moves + old @plan
+    }
+  }
+
 // The race after these moves, or none if the rules refuse one of them.
 spec fn replay(kitchen: Kitchen, moves: [Move]) -> Race? {
   last = moves.last() else return Race.start()
@@ -49,6 +64,10 @@ spec fn replay(kitchen: Kitchen, moves: [Move]) -> Race? {
 }
 
 pub fn Session.new(seed: u64, kitchen: Kitchen, plan: [Move]) -> Session {
+  proved require plan.is_empty() or is_win(Race.start(), kitchen, plan)
+  claim result.seed == seed and result.kitchen == kitchen and result.plan == plan
+  claim result.race == Race.start() and not result.has_quit
+
   race = Race.start()
   Session {
     seed,
@@ -207,9 +226,13 @@ fn Session.tell(edit self, happened: [Event]) -> List<Text> {
 }
 
 fn Session.hint(edit self) -> Text {
+  claim if @plan.first() is some(move) { result == whisper(move) }
+
   if @plan.is_empty() { @plan = find_win(@race, @kitchen) else [] }
   move = @plan.first() else return "Your bubbles can't find a way to beat the rye from here."
-  "Your oldest bubbles whisper: {spelled(move)}."
+  whisper(move)
 }
+
+fn whisper(move: Move) -> Text { "Your oldest bubbles whisper: {spelled(move)}." }
 
 fn Session.replay_note(self) -> Text { "To play this kitchen again, use --seed {@seed}." }

@@ -60,7 +60,8 @@ test "a win ends the session" {
 }
 
 test "hints lead to a win after a detour, and admit it when they can't" {
-  var session = Session.new(7, galley(), [:eat(:crumbs), :wait, :spill(:rack)])
+  plan: List<Move> = [:eat(:crumbs), :wait, :spill(:rack), :eat(:oats), :wait, :wait, :spill(:bowl)]
+  var session = Session.new(7, galley(), plan)
   _ = session.answer("eat oats")
   while not session.is_over() {
     hint = session.answer("hint")[0]
