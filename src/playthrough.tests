@@ -63,3 +63,18 @@ test "a dab peaks on the turn that its first sniff promised, whatever happens ne
     _ = session.answer(random_line(edit rng))
   }
 }
+
+test "sniffing a place gives just that place's share of a sniff of every dab" (seed: u64) {
+  var rng = random.new(seed)
+  var session = new_session(edit rng)
+  while not session.is_over() {
+    everywhere = session.answer("sniff dabs").filter(line => line.contains(" smells of "))
+    place = rng.choice(Place.all) else panic("there are places")
+    here = everywhere.filter(line => line.contains("dab {place.located()} smells"))
+    report = session.answer("sniff {place.name}")
+    expect report[..report.size - 2]
+      == if here.is_empty() { ["Nobody has left a dab {place.located()}."] } else { here }
+
+    _ = session.answer(random_line(edit rng))
+  }
+}

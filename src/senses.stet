@@ -20,23 +20,49 @@ fn smell(scent: Scent) -> Text {
   }
 }
 
+fn dab_line(racer: Racer, place: Place, scent: Scent) -> Text {
+  owner = if racer == :you { "Your" } else { "The rye's" }
+  "{owner} dab {place.located()} smells of {smell(scent)}."
+}
+
+fn no_dab_line(only: Place?) -> Text {
+  "Nobody has left a dab {if only is some(place) { place.located() } else { "anywhere" }}."
+}
+
 // Sniffs the dabs in one place, or all of them.
 fn sniff_dabs(race: Race, kitchen: Kitchen, only: Place?) -> List<Text> {
-  var lines = List<Text>()
-  for racer in Racer.all {
-    owner = if racer == :you { "Your" } else { "The rye's" }
-    for dab in race.starter(racer).dabs {
-      if only is not none and only != dab.place { continue }
-      scent = dab.sniff(kitchen.heat, race.turn)
-      lines.push("{owner} dab {dab.place.located()} smells of {smell(scent)}.")
-    }
-  }
+  claim tells_of_dabs(result, race, kitchen, only)
 
-  if not lines.is_empty() { return lines }
-  ["Nobody has left a dab {if only is some(place) { place.located() } else { "anywhere" }}."]
+  lines = sniff_own(race, kitchen, :you, only) + sniff_own(race, kitchen, :rye, only)
+  if lines.is_empty() { [no_dab_line(only)] } else { lines }
+}
+
+fn sniff_own(race: Race, kitchen: Kitchen, racer: Racer, only: Place?) -> List<Text> {
+  race.starter(racer).dabs
+    .filter(dab => only is none or only == dab.place)
+    .map(dab => dab_line(racer, dab.place, dab.sniff(kitchen.heat, race.turn)))
+}
+
+// Each dab that was asked about has a line with its owner, place and forecast, and there's no other
+// line. Only if there are no such dabs does it say so.
+spec fn tells_of_dabs(lines: [Text], race: Race, kitchen: Kitchen, only: Place?) -> Bool {
+  yours = race.you.dabs.filter(dab => only is none or only == dab.place)
+  ryes = race.rye.dabs.filter(dab => only is none or only == dab.place)
+  if yours.size + ryes.size == 0 { return lines == [no_dab_line(only)] }
+  lines.size == yours.size + ryes.size and every at, dab in yours + ryes {
+    owner = if at < yours.size { Racer.you } else { :rye }
+    lines[at] == dab_line(owner, dab.place, dab.sniff(kitchen.heat, race.turn))
+  }
 }
 
 pub fn sniff(race: Race, kitchen: Kitchen, subject: Subject) -> List<Text> {
+  claim match subject {
+    :everything => result.size > 2 and tells_of_dabs(result[2..], race, kitchen, none)
+    :dabs => tells_of_dabs(result, race, kitchen, none)
+    :dabs_in(place) => tells_of_dabs(result, race, kitchen, place)
+    :yourself | :rye => result.size == 1
+  }
+
   yourself = "You're {swelling(race, kitchen, :you)}."
   rye = "The rye is {swelling(race, kitchen, :rye)}."
   match subject {

@@ -24,6 +24,20 @@ test "you can sniff the rye's dabs, one place, or everything" {
   ]
 }
 
+test "sniffing a place finds every dab there, whoever left it, and no others" {
+  var race = played([:eat(:flour), :smear] + waits(3) + [:spill(:shelf)])
+  race = race.after(galley(), :eat(:oats), :eat(:jam)).after(galley(), :smear, :wait)
+  race = race.after(galley(), :wait, :smear)
+  expect sniff(race, galley(), :dabs_in(:shelf)) == [
+    "Your dab on the next shelf smells of wet flour. It peaks in 5 turns.",
+    "The rye's dab on the next shelf smells of wet flour. It peaks in 6 turns.",
+  ]
+  expect sniff(race, galley(), :dabs_in(:jar))
+    == ["Your dab in your jar smells of vinegar. It's past its peak."]
+  expect sniff(race, galley(), :dabs_in(:rack)) == ["Nobody has left a dab on the spice rack."]
+  expect sniff(Race.start(), galley(), :dabs) == ["Nobody has left a dab anywhere."]
+}
+
 test "listening tells where the warmth is going" {
   heat = Heat {
     ..galley().heat,
