@@ -15,6 +15,11 @@ test "no place is a dead end or out of reach, and no edge is drawn twice" (seed:
   expect Set.of(edges.map(edge => (edge.from, edge.to))).size == edges.size
 }
 
+test "two edges are long flops, which skip one stage" (seed: u64) {
+  strides = drawn(seed).edges.map(edge => edge.to.stage - edge.from.stage)
+  expect strides.count(stride => stride == 2) == 2 and strides.all(stride => stride is 1 | 2)
+}
+
 test "there's salt, and each tin has a place and a later target of its own" (seed: u64) {
   tins = drawn(seed).tins
   expect tins.any(tin => tin.contents == :salt)

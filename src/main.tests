@@ -14,8 +14,8 @@ test "it plays until the input ends, and the last lines are the strokes" with sc
 
 test "it reads no further once you quit or the race is over" with scenarios {
   with_game(() => {
-    expect run_command("--seed 1", input: "quit\nwait\n")
-      == run_command("--seed 1", input: "quit\n")
+    quit = run_command("--seed 1", input: "quit\n")
+    expect quit.exit_code == 0 and run_command("--seed 1", input: "quit\nwait\n") == quit
     lost = run_command("--seed 1", input: "wait 36\nhelp\n")
     expect lost.exit_code == 0 and not lost.stdout.contains("These take a turn")
   })

@@ -37,6 +37,16 @@ test "reports fit the screen, and each turn only adds to the strokes" (seed: u64
   }
 }
 
+test "the rye never makes the same remark twice in a night" (seed: u64) {
+  var rng = random.new(seed)
+  var session = new_session(edit rng), heard = List<Text>()
+  while not session.is_over() {
+    heard.append(session.answer(random_line(edit rng)).filter(line => line.starts_with("\"")))
+  }
+
+  expect not heard.is_empty() and Set.of(heard).size == heard.size
+}
+
 // For each of one owner's dabs, the turn that a sniff says it peaks on, or none if that has passed.
 fn promised_peaks(report: [Text], owner: Str) -> List<Int?> {
   report.filter(line => line.starts_with("{owner} dab")).map(line => {

@@ -47,6 +47,11 @@ test "a bare spill asks which edge, if there's a choice" {
     == "Spill where? The edges are rack 4, shelf 6."
 }
 
+test "a bare spill tries the only edge, even if it's too high" {
+  expect report_after(["eat crumbs", "wait", "spill", "spill"])[0]
+    == "That edge takes 6, and you're 0 high."
+}
+
 test "a long wait stops at your peak, or when the race ends" {
   expect report_after(["eat oats", "wait 9"]).has("00:30 in your jar, cool: at PEAK, 6 high.")
   expect report_after(["wait 36"]).any(line => line.starts_with("01:30 The rye spreads"))
@@ -57,6 +62,18 @@ test "a win ends the session" {
   for line in ["eat crumbs", "wait", "spill", "eat oats", "wait 2"] { _ = session.answer(line) }
   expect not session.is_over()
   expect session.answer("spill").join(" ").contains("YOU WIN") and session.is_over()
+}
+
+test "a dead heat isn't told as a win" {
+  report = report_after(["wait 2", "eat crumbs", "wait", "spill", "eat oats", "wait 2", "spill"])
+  expect report.join(" ").contains("A DEAD HEAT") and not report.join(" ").contains("YOU WIN")
+}
+
+test "if nobody reaches the bowl, the night ends at dawn" {
+  kitchen = Kitchen { ..galley(), edges: galley().edges.filter(edge => edge.to != :bowl) }
+  var session = Session.new(7, kitchen, [])
+  expect session.answer("wait 35").any(line => line.starts_with("05:50")) and not session.is_over()
+  expect session.answer("wait 9").join(" ").contains("NOBODY IS BAKED") and session.is_over()
 }
 
 test "hints lead to a win after a detour, and admit it when they can't" {

@@ -13,3 +13,9 @@ grep -q 'THE RYE WINS' first
 "$PROGRAM" --seed 1 < noise > answers
 test "$(grep -c "beyond a starter" answers)" = 2
 grep -q '^00:10 in your jar' answers
+
+# Input that can't be read, such as a folder, gives a message and exit code 2.
+status=0
+"$PROGRAM" --seed 1 < . > /dev/null 2> complaint || status=$?
+test "$status" = 2
+grep -q '^first-to-rise: ' complaint
