@@ -90,5 +90,8 @@ fn house_deal() -> Deal {
 }
 
 pub fn deal(seed: u64, draws: Int = draws_per_seed) -> Deal {
+  claim terminates
+  claim never panics except [house_deal]
+
   first_good_draw(seed, draws) else house_deal()
 }

@@ -74,8 +74,12 @@ fn draw_cycle(edit rng: Rng, starts: Int) -> Cycle {
 }
 
 fn draw_naps(edit rng: Rng) -> List<Nap> {
+  claim result.size > 0 and result[0].starts == 0 and result[0].ends > 0
+
   var naps = List<Nap>(), starts = 0
   while starts <= dawn {
+    invariant if naps.is_empty() { starts == 0 } else { naps[0].starts == 0 and naps[0].ends > 0 }
+
     bed = pick(edit rng, places_between(2, 5).filter(place => naps.last()?.bed != place))
     ends = starts + rng.between(5, 9)
     naps.push(Nap { bed, starts, ends })
@@ -86,6 +90,10 @@ fn draw_naps(edit rng: Rng) -> List<Nap> {
 }
 
 pub fn draw_kitchen(edit rng: Rng) -> Kitchen {
+  // The opening suggests `eat crumbs`, so there are some in the jar, and the cat starts out asleep.
+  claim result.snacks.has(Snack { place: :jar, food: :crumbs })
+  claim not result.heat.is_cat_prowling(0)
+
   dishwasher_starts = rng.between(7, 14)
   Kitchen {
     edges: draw_edges(edit rng),

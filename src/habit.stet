@@ -126,3 +126,11 @@ pub spec fn is_turn(race: Race, kitchen: Kitchen, yours: Move, next: Race) -> Bo
     and race.allows(kitchen, race.you, yours)
     and next == race.after(kitchen, yours, habitual_move(race, kitchen, race.rye))
 }
+
+// The race after these moves of yours, or none if the rules refuse one of them.
+pub spec fn replay(start: Race, kitchen: Kitchen, moves: [Move]) -> Race? {
+  last = moves.last() else return start
+  race = try replay(start, kitchen, moves[..moves.size - 1])
+  if race.ending() is not none or not race.allows(kitchen, race.you, last) { return none }
+  play_turn(race, kitchen, last)
+}

@@ -1,5 +1,5 @@
 // Looks for a way to beat the rye. It's a beam search, so it can miss a win that exists.
-import ./habit { habitual_move, play_turn, route }
+import ./habit { habitual_move, play_turn, replay, route }
 import ./kitchen { Kitchen }
 import ./night { dawn }
 import ./race { Ending, Move, Race }
@@ -19,6 +19,16 @@ pub spec fn is_win(race: Race, kitchen: Kitchen, moves: [Move]) -> Bool {
   race.ending() is none
     and race.allows(kitchen, race.you, first)
     and is_win(play_turn(race, kitchen, first), kitchen, moves[1..])
+}
+
+proof fn a_replay_keeps_a_win(start: Race, kitchen: Kitchen, moves: [Move], rest: [Move]) {
+  claim if replay(start, kitchen, moves) is some(race) and is_win(race, kitchen, rest) {
+    is_win(start, kitchen, moves + rest)
+  }
+
+  if moves.last() is some(last) {
+    a_replay_keeps_a_win(start, kitchen, moves[..moves.size - 1], [last] + rest)
+  }
 }
 
 pub fn wins(start: Race, kitchen: Kitchen, moves: [Move]) -> Bool {
@@ -43,6 +53,10 @@ pub fn your_moves(race: Race, kitchen: Kitchen) -> List<Move> {
   (spills + [:wait, :cling] + meals + [:smear]).filter(move => race.allows(kitchen, race.you, move))
 }
 
+spec fn Line.is_from(self, start: Race, kitchen: Kitchen) -> Bool {
+  replay(start, kitchen, @moves) == @race
+}
+
 fn Line.play(edit self, kitchen: Kitchen, move: Move) {
   @race = play_turn(@race, kitchen, move)
   @moves.push(move)
@@ -58,9 +72,15 @@ pub spec fn ending_if_copied(race: Race, kitchen: Kitchen) -> Ending {
 
 fn finish_by_habit(take line: Line, kitchen: Kitchen) -> Line {
   claim result.race.ending() == ending_if_copied((old line).race, kitchen)
+  claim every start: Race {
+    if (old line).is_from(start, kitchen) { result.is_from(start, kitchen) }
+  }
 
   while line.race.ending() is none {
     invariant ending_if_copied(line.race, kitchen) == ending_if_copied((old line).race, kitchen)
+    invariant every start: Race {
+      if (old line).is_from(start, kitchen) { line.is_from(start, kitchen) }
+    }
 
     line.play(kitchen, habitual_move(line.race, kitchen, line.race.you))
   }
@@ -80,15 +100,36 @@ fn rank(finish: Race, kitchen: Kitchen) -> (Int, Int) {
   (1, route(finish, kitchen, finish.you)?.effort else Int.max_value())
 }
 
+// Each of them comes from `start`, and has got as far as this turn.
+spec fn are_sound(prospects: [Prospect], start: Race, kitchen: Kitchen, turn: Int) -> Bool {
+  every prospect in prospects {
+    prospect.line.race.turn == turn
+      and prospect.line.is_from(start, kitchen)
+      and prospect.finish.is_from(start, kitchen)
+  }
+}
+
 pub fn find_win(start: Race, kitchen: Kitchen) -> List<Move>? {
+  claim never panics
+  claim terminates
   claim if result is some(moves) { is_win(start, kitchen, moves) }
 
   var beam: List<Line> = [Line { moves: [], race: start }], best: List<Move>? = none
+  spec var turn: Int = start.turn
   while not beam.is_empty() {
+    decreases dawn + 1 - turn
+    invariant every line in beam { line.race.turn == turn and line.is_from(start, kitchen) }
+    invariant if best is some(moves) { is_win(start, kitchen, moves) }
+
+    spec turn += 1
     var prospects = List<Prospect>()
     for line in beam {
+      invariant are_sound(prospects, start, kitchen, turn)
+
       if line.race.ending() is not none { continue }
       for move in your_moves(line.race, kitchen) {
+        invariant are_sound(prospects, start, kitchen, turn)
+
         var next = line
         next.play(kitchen, move)
         if prospects.any(seen => seen.line.race == next.race) { continue }
@@ -98,6 +139,7 @@ pub fn find_win(start: Race, kitchen: Kitchen) -> List<Move>? {
 
     prospects.sort_by(prospect => rank(prospect.finish.race, kitchen))
     if prospects.first() is some(leader) and leader.finish.race.ending() == :won {
+      proof a_replay_keeps_a_win(start, kitchen, leader.finish.moves, [])
       if best is none or best is some(known) and leader.finish.moves.size < known.size {
         best = leader.finish.moves
       }

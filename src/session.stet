@@ -3,7 +3,7 @@ import unicode/wrapping
 import ./brush { stroke }
 import ./command { Command, WaitCount, parse, spelled }
 import ./dough { Dough }
-import ./habit { is_turn, play_turn }
+import ./habit { is_turn, play_turn, replay }
 import ./heckler { Heckler }
 import ./kitchen { Kitchen }
 import ./news { Event, events }
@@ -29,7 +29,7 @@ pub type Session {
   has_quit: Bool,
 }
   // The race is just what your moves have made of it since midnight, a turn at a time.
-  claim replay(@kitchen, @moves) == @race and @moves.size == @race.turn
+  claim replay(Race.start(), @kitchen, @moves) == @race and @moves.size == @race.turn
 
   // No move is ever taken back, and the kitchen stays the one that the seed dealt.
   claim every method {
@@ -42,7 +42,7 @@ pub type Session {
 
   // Each earlier entry is how that starter really was on that turn.
   claim every turn in 0..@race.turn {
-    replay(@kitchen, @moves[..turn]) is some(then)
+    replay(Race.start(), @kitchen, @moves[..turn]) is some(then)
       and @your_history[turn] == then.you.dough
       and @ryes_history[turn] == then.rye.dough
   }
@@ -54,14 +54,6 @@ pub type Session {
       @moves + @plan == old @moves + old @plan
     }
   }
-
-// The race after these moves, or none if the rules refuse one of them.
-spec fn replay(kitchen: Kitchen, moves: [Move]) -> Race? {
-  last = moves.last() else return Race.start()
-  race = try replay(kitchen, moves[..moves.size - 1])
-  if race.ending() is not none or not race.allows(kitchen, race.you, last) { return none }
-  play_turn(race, kitchen, last)
-}
 
 pub fn Session.new(seed: u64, kitchen: Kitchen, plan: [Move]) -> Session {
   proved require plan.is_empty() or is_win(Race.start(), kitchen, plan)
