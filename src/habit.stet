@@ -31,8 +31,8 @@ pub fn route(race: Race, kitchen: Kitchen, starter: Starter) -> Route? {
   claim terminates
 
   // Edges only lead to later stages, so one pass back from the bowl settles every place.
-  var best = Map<Place, Route>()
-  best[:bowl] = Route { edges: [], effort: 0 }
+  var best: List<Route?> = List.filled(Place.all.size, none)
+  best[Int(Place.bowl)] = Route { edges: [], effort: 0 }
   for place in reverse Place.all {
     invariant are_bounded(best)
 
@@ -42,22 +42,23 @@ pub fn route(race: Race, kitchen: Kitchen, starter: Starter) -> Route? {
       invariant are_bounded(best)
 
       if edge.from != place { continue }
-      onward = best.get(edge.to) else continue
+      onward = best[Int(edge.to)] else continue
       total = effort(race, kitchen, edge, head_start) + onward.effort
-      if best.get(place) is some(known) and known.effort <= total { continue }
-      proof pigeonhole_in_range(best.keys(), key => Int(key), 0, Place.all.size)
-      best[place] = Route { edges: [edge] + onward.edges, effort: total }
+      if best[Int(place)] is some(known) and known.effort <= total { continue }
+      best[Int(place)] = Route { edges: [edge] + onward.edges, effort: total }
     }
   }
 
-  best.get(starter.place)
+  best[Int(starter.place)]
 }
 
 // A way has at most one edge for each stage that's left, so nothing about it can overflow.
-spec fn are_bounded(best: Map<Place, Route>) -> Bool {
-  every place, way in best {
-    way.edges.size <= Place.bowl.stage - place.stage
-      and 0 <= way.effort <= max_edge_effort * way.edges.size
+spec fn are_bounded(best: [Route?]) -> Bool {
+  best.size == Place.all.size and every place: Place {
+    if best[Int(place)] is some(way) {
+      way.edges.size <= Place.bowl.stage - place.stage
+        and 0 <= way.effort <= max_edge_effort * way.edges.size
+    }
   }
 }
 
