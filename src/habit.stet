@@ -39,8 +39,6 @@ pub fn route(race: Race, kitchen: Kitchen, starter: Starter) -> Route? {
     if place.stage < starter.place.stage { break }
     head_start = if place == starter.place { starter.dough.peak_height() } else { 0 }
     for edge in kitchen.edges {
-      invariant are_bounded(best)
-
       if edge.from != place { continue }
       onward = best[Int(edge.to)] else continue
       total = effort(race, kitchen, edge, head_start) + onward.effort

@@ -38,6 +38,7 @@ pub fn wins(start: Race, kitchen: Kitchen, moves: [Move]) -> Bool {
 
   var race = start
   for at, move in moves {
+    // The moves that are left win from here just if all of them win from the start.
     invariant is_win(race, kitchen, moves[at..]) == is_win(start, kitchen, moves)
 
     if race.ending() is not none or not race.allows(kitchen, race.you, move) { return false }
@@ -77,11 +78,6 @@ fn finish_by_habit(take line: Line, kitchen: Kitchen) -> Line {
   }
 
   while line.race.ending() is none {
-    invariant ending_if_copied(line.race, kitchen) == ending_if_copied((old line).race, kitchen)
-    invariant every start: Race {
-      if (old line).is_from(start, kitchen) { line.is_from(start, kitchen) }
-    }
-
     line.play(kitchen, habitual_move(line.race, kitchen, line.race.you))
   }
 

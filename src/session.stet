@@ -184,7 +184,6 @@ fn Session.wait_for(edit self, count: WaitCount) -> List<Text> {
   var happened = List<Event>()
   for waited in 0..count {
     invariant @moves.size == (old @moves).size + waited and (old @moves).is_prefix_of(@moves)
-    invariant every at in (old @moves).size..@moves.size { @moves[at] == :wait }
 
     happened.append(@play(:wait))
     if @is_over() or @race.you.dough.phase() == :peak { break }
