@@ -12,6 +12,21 @@ test "it plays until the input ends, and the last lines are the strokes" with sc
   })
 }
 
+test "kitchen 1 plays as README.md shows" with scenarios {
+  with_game(() => {
+    run = run_command("--seed 1", input: "eat oats\nwait\nspill rack\n")
+    expect run.stdout.lines().last_items(7) == [
+      "You bulge, tip, and land on the spice rack. Flop.",
+      "00:30 on the spice rack, hot: at PEAK, 1 high.",
+      "Food: dust 1, oats 6, flour 11. Edges: cupboard 7.",
+      "A loose-lidded tin of salt here would tip onto the larder.",
+      "The rye is on the next shelf: rising, 6 high, eyeing the larder.",
+      "you ⠄⠄▄▅▅▆▄▃",
+      "rye ⠄⠄▃▄▄▅▅▆",
+    ]
+  })
+}
+
 test "it reads no further once you quit or the race is over" with scenarios {
   with_game(() => {
     quit = run_command("--seed 1", input: "quit\n")

@@ -137,6 +137,8 @@ pub fn Race.refusal(self, kitchen: Kitchen, starter: Starter, move: Move) -> Ref
 }
 
 pub fn Race.allows(self, kitchen: Kitchen, starter: Starter, move: Move) -> Bool {
+  claim result == is_legal(self, kitchen, starter, move)
+
   @refusal(kitchen, starter, move) is none
 }
 

@@ -16,6 +16,7 @@ import ./senses
 import ./status { edge_list, food_list, status }
 
 const line_width = 79
+const no_hint = "Your bubbles can't find a way to beat the rye from here."
 
 pub type Session {
   seed: u64,
@@ -217,10 +218,10 @@ fn Session.tell(edit self, happened: [Event]) -> List<Text> {
 }
 
 fn Session.hint(edit self) -> Text {
-  claim if @plan.first() is some(move) { result == whisper(move) }
+  claim if @plan.first() is some(move) { result == whisper(move) } else { result == no_hint }
 
   if @plan.is_empty() { @plan = find_win(@race, @kitchen) else [] }
-  move = @plan.first() else return "Your bubbles can't find a way to beat the rye from here."
+  move = @plan.first() else return no_hint
   whisper(move)
 }
 
