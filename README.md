@@ -35,20 +35,47 @@ The last two lines are the night so far: fat where each of you was rising, and d
 The rye pays no attention to warmth, or to salt that hasn't fallen yet. You should.
 
 ## What's proved, and what isn't
-Proved:
-- A dab's forecast counts down by one on every turn, whatever either starter does, and the dab is at
-  its peak just when the count runs out.
-- If you and the rye traded places, the rules would allow the same moves, with the same results. The
-  rye only picks moves that they allow.
-- In a turn, a starter only changes place by spilling over an edge that it's as high as, and never
-  gains more than it eats. Every move takes one turn, and rising dough grows through a wait unless
-  salt lands on it.
-- Every report ends with the two strokes. The history that each is painted from has an entry for
-  every turn, and ends with that starter as it is now.
+Proved, of every kitchen that's dealt:
+- It can be won from the first turn, after waiting out the first two turns, and after opening with
+  `eat crumbs`. The rye wins if you only wait, and copying its habits doesn't beat it.
+- Dealing always ends, and could only crash if seed 0 had no good draw, which a test rules out. A
+  seed whose 64 draws all fail gets kitchen 0.
 
-Checked on every run: a kitchen is only dealt after a list of moves has been replayed in it, and has
-beaten the rye. That nothing skips this check is proved. A seed whose 64 draws all fail gets kitchen
-0. That dealing never crashes is only tested.
+Proved, of every turn:
+- Just which moves are allowed, and waiting always is. If you and the rye traded places, the rules
+  would allow the same moves, with the same results. The rye only picks moves that they allow.
+- A starter with food left rises by the pace of its place, whether it waits, eats or smears. A smear
+  takes its 2 food first. Without food it's at its peak, and then slumps by 2 for each wait. Salt
+  flattens it on the turn that it lands, and salt and sugar stay.
+- A starter only changes place by spilling over an edge that it's as high as, keeps spare height only
+  from its peak, and never gains more than it eats. It clings at most twice in a place.
+- A dab's forecast counts down by one, whatever either starter does, and the dab is at its peak just
+  when the count runs out.
+- Playing a turn, replaying some moves and searching for a win always end, and never crash.
 
-Only tested: that a seed repeats, putting a forecast into words, painting the strokes, tins, warmth,
-the cat, hints, the parser and the prose.
+Proved, of the night that you play:
+- There's one session, in the kitchen that was dealt, and its race is always just what your moves
+  have made of it, a turn at a time.
+- An allowed move takes one turn, and `wait N` takes N unless your peak or the end comes first. A
+  free command, a refused move and nonsense leave the race as it was.
+- A sniff of a place, or of all dabs, has one line for each such dab, made from its owner, its place
+  and its forecast. It says that there are none only if there are none.
+- A hinted move is always the first of a win, and if you follow hints from the first turn, they last
+  until you've won.
+- Every report ends with the two strokes. The history that each is painted from says how that starter
+  really was on every turn.
+
+Where the proofs stop:
+- They assume that memory and time don't run out. Code that isn't named above as never crashing, such
+  as the parser and the reports, is only tested not to.
+- They start from a command once it's parsed, and end before words are chosen or printed. So these are
+  only tested: reading a line, passing a `sniff` or a `hint` to the code that answers it, which edge a
+  bare `spill` picks, putting a forecast or a hint into words, painting the strokes and printing.
+- They take these as the code gives them, so they're only tested too: where you both start, how warm
+  a place is, which edge's height applies, how long a new dab takes, and what the rye's habits are.
+
+Also only tested: a starter's own forecast, `look`, `listen`, `map`, the news, the rye's remarks, the
+shape of a drawn kitchen, the exit codes, and how often a hint finds a win once you've strayed.
+
+That a seed keeps its kitchen is only tested, against a record of what 100 seeds deal and 1,000 draw.
+A change to the draw, the rules, the rye's habits or the search can give a seed another kitchen.
