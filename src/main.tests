@@ -27,6 +27,18 @@ test "kitchen 1 plays as README.md shows" with scenarios {
   })
 }
 
+// In kitchen 1297, this leaves you on the drainer at 01:40, where salt lands as your food runs out.
+const into_the_salt = "eat oats\neat crumbs\nwait\nspill rack\neat jam\nsmear\nspill cupboard\n"
+  + "spill drainer\neat flour\nsmear\n"
+
+test "a long wait stops when salt ends your rise with no peak" with scenarios {
+  with_game(() => {
+    run = run_command("--seed 1297", input: into_the_salt + "wait 9\n")
+    expect run.stdout.lines().last_where(line => line.contains(" on the drainer, "))
+      == "01:50 on the drainer, salted: flat."
+  })
+}
+
 test "it reads no further once you quit or the race is over" with scenarios {
   with_game(() => {
     quit = run_command("--seed 1", input: "quit\n")
