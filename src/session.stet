@@ -127,11 +127,15 @@ spec fn Session.has_attempted(self, before: Session, move: Move) -> Bool {
   @moves == before.moves + [move] and is_turn(before.race, @kitchen, move, @race)
 }
 
-// Only your peak or the end of the race cuts a wait short.
+// A wait never runs on past the end of your rise. Only that or the end of the race cuts it short.
 spec fn Session.has_waited(self, before: Session, count: Int) -> Bool {
   waited = @moves.size - before.moves.size
-  (waited == count or (1 <= waited < count and (@is_over() or @race.you.dough.phase() == :peak)))
-    and every at in before.moves.size..@moves.size { @moves[at] == :wait }
+  was_rising = before.race.you.dough.food > 0
+  is_rise_over = was_rising and @race.you.dough.food == 0
+  (waited == count or (1 <= waited < count and (@is_over() or is_rise_over)))
+    and every at in before.moves.size..@moves.size {
+      @moves[at] == :wait and (@your_history[at].food > 0) == was_rising
+    }
 }
 
 // A line that fits is left alone, so that columns keep their spacing.
