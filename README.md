@@ -26,7 +26,7 @@ The last two lines are the night so far: fat where each of you was rising, and d
 | Takes a turn | |
 |-|-|
 | `eat FOOD` | Each unit of food becomes height: 2 a turn in a cool place, 3 in a warm one and 4 in a hot one. When it's used up, you're at your peak for one turn. |
-| `wait [N]` | Keep rising, or slump by 2. A longer wait stops at your peak. |
+| `wait [N]` | Keep rising, or slump by 2. A longer wait stops when your rise ends. |
 | `spill PLACE` | Flop over an edge, once you've stopped rising and are at least that high. At your peak you keep any spare height. |
 | `cling` | Hold your peak, up to twice in each place. Nobody can eat or spill while the cat is changing beds. |
 | `smear` | While rising, give 2 food to a dab. It peaks 3 to 6 turns later, and pops any tin in that place. Salt flattens whoever it lands on, and slows that place to 1 a turn. Sugar speeds it up by 2. |
@@ -56,8 +56,8 @@ Proved, of every turn:
 Proved, of the night that you play:
 - There's one session, in the kitchen that was dealt, and its race is always just what your moves
   have made of it, a turn at a time.
-- An allowed move takes one turn, and `wait N` takes N unless your peak or the end comes first. A
-  free command, a refused move and nonsense leave the race as it was.
+- An allowed move takes one turn. `wait N` takes N, but stops as soon as your rise or the race ends.
+  A free command, a refused move and nonsense leave the race as it was.
 - A sniff of a place, or of all dabs, has one line for each such dab, made from its owner, its place
   and its forecast. It says that there are none only if there are none.
 - A hinted move is always the first of a win, and if you follow hints from the first turn, they last

@@ -182,16 +182,17 @@ fn Session.spill_somewhere(edit self) -> List<Text> {
   @attempt(:spill(only.to))
 }
 
-// Stops early at your peak, so that a long wait never costs you one.
+// Stops early when your rise ends, whether that's at your peak or flat under salt.
 fn Session.wait_for(edit self, count: WaitCount) -> List<Text> {
   claim @has_waited(old self, count)
 
+  was_rising = @race.you.dough.phase() == :rising
   var happened = List<Event>()
   for waited in 0..count {
     invariant @moves.size == (old @moves).size + waited and (old @moves).is_prefix_of(@moves)
 
     happened.append(@play(:wait))
-    if @is_over() or @race.you.dough.phase() == :peak { break }
+    if @is_over() or (was_rising and @race.you.dough.phase() != :rising) { break }
   }
 
   @tell(happened)
