@@ -39,6 +39,14 @@ test "a long wait stops when salt ends your rise with no peak" with scenarios {
   })
 }
 
+test "a report doesn't promise a peak that salt will take away" with scenarios {
+  with_game(() => {
+    run = run_command("--seed 1297", input: into_the_salt)
+    expect run.stdout.lines()
+      .has("01:40 on the drainer, hot: rising, 6 high, due to be salted flat in 1 turn.")
+  })
+}
+
 test "it reads no further once you quit or the race is over" with scenarios {
   with_game(() => {
     quit = run_command("--seed 1", input: "quit\n")
