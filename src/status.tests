@@ -1,6 +1,8 @@
+import ./dab { Dab }
+import ./dough { Dough }
 import ./fixtures { galley, played, waits }
 import ./heat { Nap }
-import ./race { Move }
+import ./race { Move, Starter }
 
 test "the status at midnight" {
   expect status(Race.start(), galley()) == [
@@ -45,4 +47,35 @@ test "the cat gives warning of a last prowl, unless it's after dawn" {
   expect cat_warning(early, 33) == "The cat stirs. In 2 turns she'll be up, and prowl for 1."
   expect cat_warning(early, 35) == "The cat is prowling for 1 turn: no eating or spilling."
   expect cat_warning(Heat { ..early, naps: [Nap { bed: :chair, starts: 0, ends: 36 }] }, 35) is none
+}
+
+// Waits out a rise, and returns the forecast that would have been true, going by the reports.
+fn in_hindsight(start: Race, racer: Racer) -> Text {
+  var race = start
+  while swelling(race, galley(), racer).starts_with("rising") {
+    if race.turn == 36 { return "too late to peak" }
+    race = played([:wait], race)
+  }
+
+  outcome = match swelling(race, galley(), racer).words().list().map(word => word[..])[..] {
+    ["at", "PEAK,", height, "high"] => "peak at {height}"
+    ["flat"] => "be salted flat"
+    else => panic("a rise ends at a peak or under salt")
+  }
+
+  "due to {outcome} in {turns(race.turn - start.turn)}"
+}
+
+test "a forecast comes true, whenever the salt lands and however near dawn is" {
+  racer = each(Racer.all)
+  turn = each(1, 32)
+  for dab_food in 1..=12 {
+    dab = Dab { place: :jar, dough: Dough.flat().fed(dab_food) }
+    for food in 1..=20 {
+      beneath = Starter { place: :shelf, dough: Dough.flat().fed(food), dabs: [dab] }
+      race = Race { ..Race.start(), turn, you: beneath }
+      start = if racer == :you { race } else { Race { turn, you: race.rye, rye: race.you } }
+      expect swelling(start, galley(), racer) == "rising, 0 high, {in_hindsight(start, racer)}"
+    }
+  }
 }
