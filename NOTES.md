@@ -27,6 +27,8 @@
 - A spill from your peak, with height to spare, lands you still at your peak. Any other lands you flat.
 - The cat prowls for one or two turns between beds, and reports give three turns' warning.
 - Salt and sugar stay where they land, and affect both starters, but never a dab.
+- Salt takes your height but not your food, so you rise again on what's left. If it lands as the food
+  runs out, there's no peak, and the forecast says so.
 - A smear that takes the last of your food, even if that's only 1, ends your rise at the height that
   you already had.
 - A dab in a place with no shut tin does nothing but lower your peak and bring it sooner.

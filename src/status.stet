@@ -15,7 +15,7 @@ pub fn conditions(race: Race, kitchen: Kitchen, place: Place) -> Text {
   if race.is_covered(kitchen, place, :sugar) { "{warmth}+sugar" } else { warmth }
 }
 
-// When a rising starter will peak if both are left alone, going by the rules themselves.
+// How a starter's rise will end if both are left alone, going by the rules themselves.
 fn forecast(race: Race, kitchen: Kitchen, racer: Racer) -> Text {
   var later = race
   while later.starter(racer).dough.phase() == :rising {
@@ -23,7 +23,10 @@ fn forecast(race: Race, kitchen: Kitchen, racer: Racer) -> Text {
     later = later.after(kitchen, :wait, :wait)
   }
 
-  "due to peak at {later.starter(racer).dough.height} in {turns(later.turn - race.turn)}"
+  // Salt that lands as the food runs out leaves nothing to peak.
+  dough = later.starter(racer).dough
+  outcome = if dough.phase() == :peak { "peak at {dough.height}" } else { "be salted flat" }
+  "due to {outcome} in {turns(later.turn - race.turn)}"
 }
 
 pub fn swelling(race: Race, kitchen: Kitchen, racer: Racer) -> Text {
