@@ -52,6 +52,12 @@ test "a bare spill tries the only edge, even if it's too high" {
     == "That edge takes 6, and you're 0 high."
 }
 
+test "half of one place's name doesn't spill you into another" {
+  // You're high enough for the spice rack, but not for the next shelf.
+  expect report_after(["eat crumbs", "wait", "spill next"])[0]
+    == "You know of no such place. LOOK lists the edges here."
+}
+
 test "a long wait stops at your peak, or when the race ends" {
   expect report_after(["eat oats", "wait 9"]).has("00:30 in your jar, cool: at PEAK, 6 high.")
   expect report_after(["wait 36"]).any(line => line.starts_with("01:30 The rye spreads"))
