@@ -6,11 +6,21 @@ test "a place can be named as the reports name it" {
   expect parse("sniff the dab in {place.title}") == :sniff(:dabs_in(place))
 }
 
+test "any word of a place's name means that place, or is refused" {
+  place = each(Place.all)
+  for word in place.title.words().list()[1..] {  // The first is "the" or "your".
+    spill = parse("spill onto the {word}") catch _ { :play(:spill(place)) }
+    sniff = parse("sniff the {word}") catch _ { :sniff(:dabs_in(place)) }
+    expect spill == :play(:spill(place)) and sniff == :sniff(:dabs_in(place))
+  }
+}
+
 test "case, spacing and small words don't matter" {
   expect parse("  EAT   the Crumb! ") == :play(:eat(:crumbs))
   expect parse("flop into the bread bin") == :play(:spill(:breadbin))
   expect parse("smear a dab under the tin lid") == :play(:smear)
   expect parse("wait for 3 turns") == :wait_for(3)
+  expect parse("wait for the next turn") == :play(:wait)
   expect parse("spill over the edge") == :spill_somewhere
   expect parse("eat") == :eat_something
 }
