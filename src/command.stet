@@ -32,12 +32,21 @@ pub type Confusion =
 // Words that make a command read better, but don't change it.
 const filler: List<Text> = [
   "the", "a", "an", "some", "my", "your", "to", "on", "onto", "in", "into", "at", "over", "under",
-  "for", "of", "next", "spice", "mixing", "turn", "turns", "around",
+  "for", "of", "turn", "turns", "around",
 ]
 
+// In lower case, without punctuation or filler.
+fn telling_words(text: Str) -> List<Text> {
+  lowered = text.lower_ascii()
+  lowered.words()
+    .map(word => copy word.trim_chars(ascii_set(".,!")))
+    .filter(word => not filler.has(word))
+}
+
+// A place goes by its name on the map, or by its title in the reports.
 fn place_named(words: [Text]) -> Place? {
   name = words.join("")  // This lets "bread bin" name the breadbin.
-  if name == "windowsill" { :sill } else { Place.from_name(name) }
+  Place.all.first_where(place => name == place.name or name == telling_words(place.title).join(""))
 }
 
 fn food_named(words: [Text]) -> Food? {
@@ -66,10 +75,7 @@ fn parse_wait(words: [Text]) -> Command {
 }
 
 pub fn parse(line: Str) -> Command {
-  lowered = line.lower_ascii()
-  words = lowered.words()
-    .map(word => copy word.trim_chars(ascii_set(".,!")))
-    .filter(word => not filler.has(word))
+  words = telling_words(line)
   verb = words.first() else fail Confusion.silence
   rest = words[1..]
   match verb[..] {
@@ -82,7 +88,7 @@ pub fn parse(line: Str) -> Command {
       if destination.is_empty() { return :spill_somewhere }
       :play(:spill(place_named(destination) else fail Confusion.unknown_place))
     }
-    "wait" | "rise" | "w" | "z" => parse_wait(rest)
+    "wait" | "rise" | "w" | "z" => parse_wait(rest.filter(word => word != "next"))
     "cling" | "hold" | "c" => :play(:cling)
     "smear" | "dab" => :play(:smear)
     "sniff" | "smell" => :sniff(parse_subject(rest))
