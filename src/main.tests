@@ -47,6 +47,16 @@ test "a report doesn't promise a peak that salt will take away" with scenarios {
   })
 }
 
+test "when two tins pop at once, it's the salt that knocks the rye flat" with scenarios {
+  with_game(() => {
+    moves =
+      "eat oats\nwait\nspill shelf\neat crumbs\nsmear\ncling\nwait 2\neat dust\neat dust\nwait\n"
+    told = run_command("--seed 567", input: moves).stdout.replace("\n", " ")
+    expect told.contains("sugar hisses down onto the breadbin.")
+    expect told.contains("salt hisses down onto the drainer. It knocks the rye flat.")
+  })
+}
+
 test "it reads no further once you quit or the race is over" with scenarios {
   with_game(() => {
     quit = run_command("--seed 1", input: "quit\n")
