@@ -40,18 +40,27 @@ fn move_event(before: Race, kitchen: Kitchen, racer: Racer, move: Move) -> Event
   }
 }
 
+// A flattening is told as "It knocks you flat", so it has to come straight after its own pop.
+fn pop_events(before: Race, after: Race, kitchen: Kitchen, tin: Tin) -> List<Event> {
+  var events: List<Event> = [:popped(tin)]
+  if before.salt_falls(kitchen, after, tin.target) {
+    for racer in Racer.all {
+      if after.starter(racer).place == tin.target { events.push(:flattened(racer)) }
+    }
+  }
+
+  events
+}
+
 fn dab_events(before: Race, after: Race, kitchen: Kitchen) -> List<Event> {
   pops = kitchen.tins.filter(tin => after.has_popped(tin) and not before.has_popped(tin))
-  var events = pops.map(tin => Event.popped(tin))
+  var events = pops.flat_map(tin => pop_events(before, after, kitchen, tin))
   for racer in Racer.all {
-    starter = after.starter(racer)
-    for dab in starter.dabs {
+    for dab in after.starter(racer).dabs {
       if dab.dough.phase() == :peak and pops.all(tin => tin.place != dab.place) {
         events.push(:dab_peaked(racer, dab.place))
       }
     }
-
-    if before.salt_falls(kitchen, after, starter.place) { events.push(:flattened(racer)) }
   }
 
   events
