@@ -58,6 +58,12 @@ test "half of one place's name doesn't spill you into another" {
     == "You know of no such place. LOOK lists the edges here."
 }
 
+test "trying to exit your jar doesn't end the game" {
+  var session = Session.new(7, galley(), [])
+  _ = session.answer("exit the jar")
+  expect not session.is_over()
+}
+
 test "a long wait stops at your peak, or when the race ends" {
   expect report_after(["eat oats", "wait 9"]).has("00:30 in your jar, cool: at PEAK, 6 high.")
   expect report_after(["wait 36"]).any(line => line.starts_with("01:30 The rye spreads"))
