@@ -15,6 +15,16 @@ test "any word of a place's name means that place, or is refused" {
   }
 }
 
+test "a line only quits if it speaks of nothing but the game" {
+  verb = each("quit", "exit", "q")
+  expect parse(verb) == :quit and parse("{verb} the game!") == :quit
+
+  things = Place.all.map(place => copy place.title)
+    + Food.all.map(food => copy food.name)
+    + ["clinging", "waiting", "the rye", "north", "2"]
+  for thing in things { expect parse("{verb} {thing}") fails _ }
+}
+
 test "case, spacing and small words don't matter" {
   expect parse("  EAT   the Crumb! ") == :play(:eat(:crumbs))
   expect parse("flop into the bread bin") == :play(:spill(:breadbin))
