@@ -39,5 +39,7 @@
 - Following hints from the first turn always wins. Once you stray, a hint may miss a win that exists.
 - A bare `spill` takes the edge if there's only one, or only one that you'll be high enough for.
 - The rye never makes the same remark twice in a night.
+- `quit` or `exit` only ends the game by itself, or as `quit the game`. `exit the jar` is refused.
+- `cling` and `smear` ignore any words after them, and act once, where you are.
 - The program exits with 0 however the race ends, and on `quit` or at the end of the input. It exits
   with 2 for a bad option or input that can't be read. Nothing is saved.

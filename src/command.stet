@@ -28,6 +28,7 @@ pub type Confusion =
   | unknown_place
   | unknown_subject
   | bad_count
+  | unclear_quit
 
 // Words that make a command read better, but don't change it.
 const filler: List<Text> = [
@@ -97,7 +98,10 @@ pub fn parse(line: Str) -> Command {
     "map" | "m" => :map
     "hint" => :hint
     "help" | "?" => :help
-    "quit" | "exit" | "q" => :quit
+    "quit" | "exit" | "q" => {
+      if rest.any(word => word != "game") { fail Confusion.unclear_quit }
+      :quit
+    }
     else => fail Confusion.unknown_verb
   }
 }

@@ -44,6 +44,7 @@ pub table puzzlement(confusion: Confusion) -> Str {
   :unknown_place   => "You know of no such place. LOOK lists the edges here."
   :unknown_subject => "You can sniff a dab, a place, the rye or yourself."
   :bad_count       => "You can wait from 1 to 36 turns."
+  :unclear_quit    => "To leave a place, SPILL. To give up the night, type QUIT by itself."
 }
 
 pub fn objection(refusal: Refusal, race: Race, kitchen: Kitchen) -> Text {
