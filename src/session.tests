@@ -42,6 +42,11 @@ test "a refusal says what's wrong" {
     == "No crumbs here. There's dust 1, oats 6, jam 8, flour 11."
 }
 
+test "you can sniff yourself, as a puzzled sniff says that you can" {
+  expect report_after(["sniff moon"])[0] == "You can sniff a dab, a place, the rye or yourself."
+  expect report_after(["sniff yourself"])[0] == "You're flat."
+}
+
 test "a bare spill asks which edge, if there's a choice" {
   expect report_after(["eat oats", "wait 2", "spill"])[0]
     == "Spill where? The edges are rack 4, shelf 6."
