@@ -1,4 +1,6 @@
+import ./command { parse }
 import ./fixtures { galley, played, waits }
+import ./prose { puzzlement }
 
 test "a sniff follows a dab from the smear to the slump, from anywhere" {
   left_behind = played([:eat(:oats), :smear, :spill(:rack)])
@@ -36,6 +38,19 @@ test "sniffing a place finds every dab there, whoever left it, and no others" {
     == ["Your dab in your jar smells of vinegar. It's past its peak."]
   expect sniff(race, galley(), :dabs_in(:rack)) == ["Nobody has left a dab on the spice rack."]
   expect sniff(Race.start(), galley(), :dabs) == ["Nobody has left a dab anywhere."]
+}
+
+test "all that a puzzled sniff offers can be sniffed, in its own words" {
+  offers = puzzlement(:unknown_subject).trim_prefix("You can sniff ").replace(" or ", ", ")
+  for offer in offers.split_text(", ") {
+    expect parse("sniff {offer.replace("a place", "the larder")}") is :sniff(_)
+  }
+}
+
+test "a dab can be sniffed by what a sniff calls it" {
+  place = each(Place.all)
+  line = dab_line(each(Racer.all), place, :at_peak)
+  expect parse("sniff {line.cut_text(" smells").0}") == :sniff(:dabs_in(place))
 }
 
 test "listening tells where the warmth is going" {
