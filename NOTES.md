@@ -32,8 +32,8 @@
 - A smear that takes the last of your food, even if that's only 1, ends your rise at the height that
   you already had.
 - A dab in a place with no shut tin does nothing but lower your peak and bring it sooner.
-- A sniff reaches every dab in the kitchen, the rye's too. A starter's forecast, unlike a dab's,
-  assumes that both starters only wait.
+- A sniff reaches every dab in the kitchen, and tells of both starters' dabs, whoever's you ask for.
+- A starter's forecast, unlike a dab's, assumes that both starters only wait.
 - In every kitchen the rye wins if you do nothing, and copying its habits doesn't beat it. There's
   still a win after two wasted turns, or after opening with `eat crumbs`.
 - Following hints from the first turn always wins. Once you stray, a hint may miss a win that exists.

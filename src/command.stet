@@ -58,10 +58,11 @@ fn food_named(words: [Text]) -> Food? {
 fn parse_subject(words: [Text]) -> Subject {
   match words.map(word => word[..])[..] {
     [] | ["air"] => :everything
-    ["me"] | ["self"] | ["myself"] => :yourself
+    ["me"] | ["self"] | ["myself"] | ["yourself"] => :yourself
     ["rye"] => :rye
     else => {
-      rest = words.filter(word => word[..] is not "dab" | "dabs" | "smear" | "tin" | "lid")
+      rest =
+        words.filter(word => word[..] is not "rye's" | "dab" | "dabs" | "smear" | "tin" | "lid")
       if rest.is_empty() { return :dabs }
       :dabs_in(place_named(rest) else fail Confusion.unknown_subject)
     }
