@@ -53,6 +53,11 @@ test "nonsense is told apart" {
   ) fails :bad_count
 }
 
+test "a fraction of a turn isn't read as whole turns" {
+  expect parse(each("wait .5", "wait ,5", "wait 0.5", "wait 1/2")) fails :bad_count
+  expect parse("Wait 5.") == :wait_for(5)
+}
+
 test "no line makes the parser panic" (line: Text) {
   _ = parse(line) catch _ {}
 }
