@@ -36,11 +36,11 @@ const filler: List<Text> = [
   "for", "of", "turn", "turns", "around",
 ]
 
-// In lower case, without punctuation or filler.
+// In lower case, without filler or the punctuation that follows a word.
 fn telling_words(text: Str) -> List<Text> {
   lowered = text.lower_ascii()
   lowered.words()
-    .map(word => copy word.trim_chars(ascii_set(".,!")))
+    .map(word => copy word.trim_end_chars(ascii_set(".,!")))
     .filter(word => not filler.has(word))
 }
 
