@@ -57,6 +57,13 @@ test "when two tins pop at once, it's the salt that knocks the rye flat" with sc
   })
 }
 
+test "a hint doesn't give up after one wasted turn" with scenarios {
+  with_game(() => {
+    run = run_command("--seed 31", input: "wait\nhint\n")
+    expect run.stdout.lines().last_items(3)[0].starts_with("Your oldest bubbles whisper: ")
+  })
+}
+
 test "it reads no further once you quit or the race is over" with scenarios {
   with_game(() => {
     quit = run_command("--seed 1", input: "quit\n")
