@@ -1,5 +1,5 @@
 #!/usr/bin/env python3
-# Wins many kitchens through the built program, a line at a time, by doing what each hint says.
+# Tries the hints in many kitchens, through the built program, a line at a time.
 import os
 import subprocess
 
@@ -13,23 +13,48 @@ def read_report(game):
     return lines[1:]
 
 
+def start(seed):
+    command = [os.environ["PROGRAM"], "--seed", str(seed)]
+    pipe = subprocess.PIPE
+    game = subprocess.Popen(command, stdin=pipe, stdout=pipe, encoding="utf-8")
+    read_report(game)
+    return game
+
+
 def say(game, line):
     print(line, file=game.stdin, flush=True)
     return read_report(game)
 
 
-def win(seed):
-    command = [os.environ["PROGRAM"], "--seed", str(seed)]
-    pipe = subprocess.PIPE
-    with subprocess.Popen(command, stdin=pipe, stdout=pipe, encoding="utf-8") as game:
-        read_report(game)
+# The hinted move, or "" if the hint gives up.
+def hint(game):
+    return say(game, "hint")[0].partition("whisper: ")[2]
+
+
+def hints_win(seed, opening):
+    with start(seed) as game:
+        say(game, opening)
         for _ in range(36):
-            move = say(game, "hint")[0].split("whisper: ")[1]
+            move = hint(game)
+            assert move, f"the hints gave up in kitchen {seed}, after `{opening}`"
             if "YOU WIN" in " ".join(say(game, move)):
                 assert game.wait(timeout=60) == 0
                 return
-    raise AssertionError(f"the hints didn't win kitchen {seed}")
+    raise AssertionError(f"the hints didn't win kitchen {seed}, after `{opening}`")
+
+
+def waiting_brings_no_hint_back(seed):
+    with start(seed) as game:
+        while hint(game):
+            say(game, "wait")
+        for _ in range(3):
+            if "THE RYE WINS" in " ".join(say(game, "wait")):
+                return
+            assert not hint(game), f"a hint gave up too soon in kitchen {seed}"
 
 
 for seed in [*range(100), 2**64 - 1]:
-    win(seed)
+    # Every kitchen is dealt with a win after each of these.
+    for opening in ["look", "wait", "wait 2", "eat crumbs"]:
+        hints_win(seed, opening)
+    waiting_brings_no_hint_back(seed)
