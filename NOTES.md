@@ -36,7 +36,8 @@
 - A starter's forecast, unlike a dab's, assumes that both starters only wait.
 - In every kitchen the rye wins if you do nothing, and copying its habits doesn't beat it. There's
   still a win after two wasted turns, or after opening with `eat crumbs`.
-- Following hints from the first turn always wins. Once you stray, a hint may miss a win that exists.
+- Following hints from the first turn always wins. Once you stray, a hint may miss a win that exists,
+  but if it gives up, waiting won't bring it back.
 - A bare `spill` takes the edge if there's only one, or only one that you'll be high enough for.
 - The rye never makes the same remark twice in a night.
 - `quit` or `exit` only ends the game by itself, or as `quit the game`. `exit the jar` is refused.

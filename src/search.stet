@@ -148,3 +148,25 @@ pub fn find_win(start: Race, kitchen: Kitchen) -> List<Move>? {
   if not wins(start, kitchen, moves) { panic("the search's win doesn't replay") }
   moves
 }
+
+// The beam often drops a line that begins by doing nothing, so this searches again after each wait.
+pub fn find_patient_win(start: Race, kitchen: Kitchen) -> List<Move>? {
+  claim never panics
+  claim terminates
+  claim if result is some(moves) { is_win(start, kitchen, moves) }
+
+  var idle = Line { moves: [], race: start }
+  while idle.race.ending() is none {
+    decreases dawn - idle.race.turn
+    invariant idle.is_from(start, kitchen)
+
+    if find_win(idle.race, kitchen) is some(rest) {
+      proof a_replay_keeps_a_win(start, kitchen, idle.moves, rest)
+      return idle.moves + rest
+    }
+
+    idle.play(kitchen, :wait)
+  }
+
+  none
+}

@@ -11,7 +11,7 @@ import ./night { clock }
 import ./place { Place }
 import ./prose
 import ./race { Move, Race }
-import ./search { find_win, is_win }
+import ./search { find_patient_win, is_win }
 import ./senses
 import ./status { edge_list, food_list, status }
 
@@ -225,7 +225,7 @@ fn Session.tell(edit self, happened: [Event]) -> List<Text> {
 fn Session.hint(edit self) -> Text {
   claim if @plan.first() is some(move) { result == whisper(move) } else { result == no_hint }
 
-  if @plan.is_empty() { @plan = find_win(@race, @kitchen) else [] }
+  if @plan.is_empty() { @plan = find_patient_win(@race, @kitchen) else [] }
   move = @plan.first() else return no_hint
   whisper(move)
 }

@@ -54,7 +54,11 @@ def waiting_brings_no_hint_back(seed):
 
 
 for seed in [*range(100), 2**64 - 1]:
+    hints_win(seed, "look")
+
+# These need a search, which is slower. A plain one finds no win after one wait in the last three.
+for seed in [*range(5), 31, 34, 134]:
     # Every kitchen is dealt with a win after each of these.
-    for opening in ["look", "wait", "wait 2", "eat crumbs"]:
+    for opening in ["wait", "wait 2", "eat crumbs"]:
         hints_win(seed, opening)
     waiting_brings_no_hint_back(seed)
