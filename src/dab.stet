@@ -74,3 +74,7 @@ pub proof fn a_sniff_counts_down(dab: Dab, heat: Heat, turn: Turn) {
   require turn < dawn
   claim is_next_scent(dab.sniff(heat, turn), dab.fermented(heat, turn).sniff(heat, turn + 1))
 }
+
+pub proof fn a_new_dab_takes_its_time(place: Place, heat: Heat, turn: Turn) {
+  claim Dab.new(place).sniff(heat, turn) is :peaks_in(turns) and 3 <= turns <= 6
+}

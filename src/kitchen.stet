@@ -28,6 +28,12 @@ pub data Kitchen { edges: List<Edge>, snacks: List<Snack>, tins: List<Tin>, heat
 pub fn Kitchen.tin_at(self, place: Place) -> Tin? { @tins.first_where(tin => tin.place == place) }
 
 pub fn Kitchen.rim(self, from: Place, to: Place) -> Amount? {
+  claim if result is some(rim) {
+    @edges.any(edge => edge.from == from and edge.to == to and edge.rim == rim)
+  } else {
+    @edges.all(edge => edge.from != from or edge.to != to)
+  }
+
   @edges.first_where(edge => edge.from == from and edge.to == to)?.rim
 }
 

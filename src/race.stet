@@ -1,5 +1,5 @@
 // The rules of the race. Both starters move at once, and no rule knows which of them it's judging.
-import ./dab { Dab, a_sniff_counts_down, is_next_scent }
+import ./dab { Dab, a_new_dab_takes_its_time, a_sniff_counts_down, is_next_scent }
 import ./dough { Dough, Pace, Phase }
 import ./kitchen { Contents, Food, Kitchen, Snack, Tin }
 import ./night { Turn, dawn }
@@ -203,6 +203,10 @@ pub fn Race.after(self, kitchen: Kitchen, yours: Move, ryes: Move) -> Race {
   // A meal uses up its snack, a cling uses up grip and a smear leaves a dab. No other move does.
   claim leaves_its_mark(@you, yours, result.you), leaves_its_mark(@rye, ryes, result.rye)
 
+  // A new dab takes 3 to 6 turns to peak, so no lid pops at once, or never.
+  claim if yours == :smear { has_fresh_dab(kitchen, result.turn, result.you) }
+  claim if ryes == :smear { has_fresh_dab(kitchen, result.turn, result.rye) }
+
   // Salt and sugar stay where they land.
   claim every place: Place, contents: Contents {
     if has_landed(self, kitchen, place, contents) { has_landed(result, kitchen, place, contents) }
@@ -212,6 +216,8 @@ pub fn Race.after(self, kitchen: Kitchen, yours: Move, ryes: Move) -> Race {
   claim dabs_keep_time(kitchen, @turn, @you, result.you)
   claim dabs_keep_time(kitchen, @turn, @rye, result.rye)
 
+  proof a_new_dab_takes_its_time(@you.place, kitchen.heat, @turn + 1)
+  proof a_new_dab_takes_its_time(@rye.place, kitchen.heat, @turn + 1)
   var next = Race {
     turn: @turn + 1,
     you: @moved(kitchen, @you, yours),
@@ -343,6 +349,12 @@ spec fn leaves_its_mark(before: Starter, move: Move, after: Starter) -> Bool {
 
   grip = if move is :spill(_) { 2 } else if move == :cling { before.grip - 1 } else { before.grip }
   has_right_snacks and has_right_dabs and after.grip == grip
+}
+
+spec fn has_fresh_dab(kitchen: Kitchen, turn: Turn, starter: Starter) -> Bool {
+  starter.dabs.last() is some(dab)
+    and dab.sniff(kitchen.heat, turn) is :peaks_in(turns)
+    and 3 <= turns <= 6
 }
 
 spec fn dabs_keep_time(kitchen: Kitchen, turn: Turn, before: Starter, after: Starter) -> Bool {
