@@ -8,7 +8,6 @@ import ./heckler { Heckler }
 import ./kitchen { Kitchen }
 import ./news { Event, events }
 import ./night { clock }
-import ./place { Place }
 import ./prose
 import ./race { Move, Race }
 import ./search { find_patient_win, is_win }
@@ -91,6 +90,15 @@ pub fn Session.answer(edit self, line: Str) -> List<Text> {
   claim if parse(line) fails _ { identical(self, old self) }
   claim if parse(line) returns command { @has_obeyed(old self, command) }
 
+  // A sniff is of what you asked about, as it is now. A hint is the first move of the plan.
+  claim if parse(line) returns :sniff(subject) {
+    result == @report(senses.sniff(@race, @kitchen, subject))
+  }
+
+  claim if parse(line) returns :hint {
+    result == @report([if @plan.first() is some(move) { whisper(move) } else { no_hint }])
+  }
+
   command = parse(line) catch confusion { return @report([prose.puzzlement(confusion)]) }
   paragraphs = @obey(command)
   @report(paragraphs)
@@ -116,7 +124,7 @@ spec fn Session.has_obeyed(self, before: Session, command: Command) -> Bool {
   match command {
     :play(move) => @has_attempted(before, move)
     :wait_for(count) => @has_waited(before, count)
-    :spill_somewhere => is_unchanged or any to: Place { @has_attempted(before, :spill(to)) }
+    :spill_somewhere => @has_spilled_or_asked(before)
     :eat_something | :sniff(_) | :look | :listen | :map | :hint | :help | :quit => is_unchanged
   }
 }
@@ -125,6 +133,14 @@ spec fn Session.has_obeyed(self, before: Session, command: Command) -> Bool {
 spec fn Session.has_attempted(self, before: Session, move: Move) -> Bool {
   if not before.race.allows(@kitchen, before.race.you, move) { return identical(self, before) }
   @moves == before.moves + [move] and is_turn(before.race, @kitchen, move, @race)
+}
+
+// A bare spill never chooses for you, and never asks if there's just one edge that you can reach.
+spec fn Session.has_spilled_or_asked(self, before: Session) -> Bool {
+  you = before.race.you
+  in_reach = @kitchen.edges_from(you.place).filter(edge => edge.rim <= you.dough.peak_height())
+  [only] = in_reach else return identical(self, before)
+  @has_attempted(before, :spill(only.to))
 }
 
 // A wait never runs on past the end of your rise. Only that or the end of the race cuts it short.
