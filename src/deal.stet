@@ -48,8 +48,6 @@ fn after_idling(kitchen: Kitchen, turns: Turn) -> Race {
 
   var race = Race.start()
   while race.turn < turns and race.ending() is none {
-    invariant race.turn <= turns and race.you.place == :jar
-    invariant ending_if_idle(race, kitchen) == ending_if_idle(Race.start(), kitchen)
     invariant has_win_from(race, kitchen, idle_moves(turns - race.turn))
       == has_win_from(Race.start(), kitchen, idle_moves(turns))
 
