@@ -43,4 +43,5 @@
 - `quit` or `exit` only ends the game by itself, or as `quit the game`. `exit the jar` is refused.
 - `cling` and `smear` ignore any words after them, and act once, where you are.
 - The program exits with 0 however the race ends, and on `quit` or at the end of the input. It exits
-  with 2 for a bad option or input that can't be read. Nothing is saved.
+  with 2 for a bad option or input that can't be read, 101 if its output can't be written, and 141 if
+  its pipe is closed. Nothing is saved.

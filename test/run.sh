@@ -19,3 +19,16 @@ status=0
 "$PROGRAM" --seed 1 < . > /dev/null 2> complaint || status=$?
 test "$status" = 2
 grep -q '^first-to-rise: ' complaint
+
+# A reader that goes away ends it quietly, with 141.
+yes help | head -n 5000 > pleas
+{ "$PROGRAM" --seed 1 < pleas 2> complaint || echo $? > code; } | head -n 1 > /dev/null
+test "$(cat code)" = 141
+test ! -s complaint
+
+# Output that's lost to a full disk gives 101.
+if [ -c /dev/full ]; then
+  status=0
+  "$PROGRAM" --seed 1 < moves > /dev/full 2> complaint || status=$?
+  test "$status" = 101
+fi
