@@ -8,6 +8,11 @@
   wherever they are. Looking, sniffing and a command that's refused take no turn.
 - **What does "can be won" promise?** Taken as: from the first turn, some list of moves beats the
   rye outright before dawn. You can still play yourself into a lost position.
+- **Must a sniff of the rye itself come true, as a dab's does?** Taken as no. It gives the peak that
+  the rye will reach if both starters only wait. About one in eight is overtaken by events, as when
+  the rye eats again or smears. It could allow for the rye's habits, which would give its plans away.
+- **Must a hint find every win?** Taken as no, since the spec doesn't ask for hints. Once you stray,
+  one can give up on a race that can still be won. A wider search would miss fewer, but be slower.
 
 ## Rules that must always hold
 1. Every seeded kitchen can be won, and a seed always gives the same kitchen.

@@ -38,8 +38,7 @@ The rye pays no attention to warmth, or to salt that hasn't fallen yet. You shou
 Proved, of every kitchen that's dealt:
 - It can be won from the first turn, after waiting out the first two turns, and after opening with
   `eat crumbs`. The rye wins if you only wait, and copying its habits doesn't beat it.
-- Dealing always ends, and could only crash if seed 0 had no good draw, which a test rules out. A
-  seed whose 64 draws all fail gets kitchen 0.
+- Dealing always ends, and could only crash if seed 0 had no good draw, which a test rules out.
 
 Proved, of every turn:
 - Just which moves are allowed, and waiting always is. If you and the rye traded places, the rules
@@ -50,7 +49,7 @@ Proved, of every turn:
 - A starter only changes place by spilling over an edge that it's as high as, keeps spare height only
   from its peak, and never gains more than it eats. It clings at most twice in a place.
 - A dab's forecast counts down by one, whatever either starter does, and the dab is at its peak just
-  when the count runs out.
+  when the count runs out. A new dab's count is from 3 to 6.
 - Playing a turn, replaying some moves and searching for a win always end, and never crash.
 
 Proved, of the night that you play:
@@ -58,6 +57,7 @@ Proved, of the night that you play:
   have made of it, a turn at a time.
 - An allowed move takes one turn. `wait N` takes N, but stops as soon as your rise or the race ends.
   A free command, a refused move and nonsense leave the race as it was.
+- A bare `spill` tries the one edge that you'll be high enough for. With more or none, it takes no turn.
 - A sniff of a place, or of all dabs, has one line for each such dab, made from its owner, its place
   and its forecast. It says that there are none only if there are none.
 - A hinted move is always the first of a win, and if you follow hints from the first turn, they last
@@ -69,13 +69,14 @@ Where the proofs stop:
 - They assume that memory and time don't run out. Code that isn't named above as never crashing, such
   as the parser and the reports, is only tested not to.
 - They start from a command once it's parsed, and end before words are chosen or printed. So these are
-  only tested: reading a line, passing a `sniff` or a `hint` to the code that answers it, which edge a
-  bare `spill` picks, putting a forecast or a hint into words, painting the strokes and printing.
+  only tested: reading a line, putting a forecast or a hint into words, laying those out in a report,
+  painting the strokes and printing.
 - They take these as the code gives them, so they're only tested too: where you both start, how warm
-  a place is, which edge's height applies, how long a new dab takes, and what the rye's habits are.
+  a place is, how big each food is, which of 3 to 6 turns a new dab takes, and the rye's habits.
 
 Also only tested: a starter's own forecast, `look`, `listen`, `map`, the news, the rye's remarks, the
-shape of a drawn kitchen, the exit codes, and how often a hint finds a win once you've strayed.
+shape of a drawn kitchen, that a seed whose 64 draws all fail gets kitchen 0, the exit codes, and
+whether a hint finds a win once you've strayed, even by an opening wait or `eat crumbs`.
 
 That a seed keeps its kitchen is only tested, against a record of what 100 seeds deal and 1,000 draw.
 A change to the draw, the rules, the rye's habits or the search can give a seed another kitchen.
