@@ -1,18 +1,11 @@
 # Notes
 
 ## Open questions about the spec
-- **Does the second starter to reach the bowl get baked too?** Taken as no: the first arrival ends
-  the race. If both land on the same turn they're baked as one marbled loaf, which isn't a win.
-- **Does time pass while you think or look?** Taken as no. "Everything keeps rising whether you're
-  watching or not" is read as: every move, waiting included, ferments the rye and every dab,
-  wherever they are. Looking, sniffing and a command that's refused take no turn.
-- **What does "can be won" promise?** Taken as: from the first turn, some list of moves beats the
-  rye outright before dawn. You can still play yourself into a lost position.
-- **Must a sniff of the rye itself come true, as a dab's does?** Taken as no. It gives the peak that
-  the rye will reach if both starters only wait. About one in eight is overtaken by events, as when
-  the rye eats again or smears. It could allow for the rye's habits, which would give its plans away.
-- **Must a hint find every win?** Taken as no, since the spec doesn't ask for hints. Once you stray,
-  one can give up on a race that can still be won. A wider search would miss fewer, but be slower.
+- **Once the race is over, what does a garbled command get?** A bad `undo N` is taken as an `undo`, and
+  is told the range. `rewind 3`, `restart now` and `quit now` aren't commands, so they get "The race
+  is over."
+- **Do small words count as "other words"?** Taken as yes, so that no turn goes back unasked:
+  `rewind a turn` is refused, and so is `undo a turn`. `undo 3 turns` is fine.
 
 ## Rules that must always hold
 1. Every seeded kitchen can be won, and a seed always gives the same kitchen.
@@ -21,8 +14,33 @@
 4. Nobody moves except by swelling as high as an edge and spilling over it.
 5. Everything keeps rising on every turn, watched or not, and waiting is a turn like any other.
 6. Each report ends with two brushstrokes, fat where we were rising and dry where we'd slumped.
+7. After turns are taken back, the game goes on word for word as if I had typed only the lines that
+   stand. Only the count of turns taken back, and which winning move a hint picks, may differ.
+8. My last chance is exact: the race can be won from that turn, and from no later turn of the night as
+   it stands. A hint gives up only when no win exists, and following hints wins.
+9. No turn is taken back unless I ask.
 
 ## Other rules that a player would notice
+The owner has settled these four:
+- The first arrival ends the race. Two on the same turn are baked as one loaf, which isn't a win.
+- Every move, waiting included, ferments the rye and every dab, wherever they are. Thinking, looking,
+  sniffing and a command that's refused take no turn.
+- "Can be won" means that from the first turn, some list of moves beats the rye outright before dawn.
+  You can still play yourself into a lost position.
+- A starter's forecast, unlike a dab's, assumes that both starters only wait. So a sniff of the rye
+  may not come true.
+
+Taking turns back:
+- `undo`, `restart` and `rewind` take no turn. `undo` takes back the last line that spent time and
+  still stands, `undo N` from 1 to 36 turns, or all if there are fewer, and `restart` every turn.
+- A wait that's cut short counts as the shorter wait, for the rye's remark and for the next `undo`.
+- `rewind` goes back to your last chance, and does nothing if the race can still be won.
+- A loss, a dead heat or dawn names your last chance and the move that you made then. After that, only
+  `rewind`, `undo`, `restart`, `quit` and `help` work.
+- A win ends the program, and gives the total of turns taken back, if any were. Nothing resets it.
+- No report takes more than a couple of seconds.
+
+The rest:
 - You and the rye move at once. If you go for the same food on the same turn you both get it, and you
   can share a place.
 - Edges only lead toward the bowl. Two in each kitchen are long flops, which skip a stage.
@@ -38,15 +56,13 @@
   you already had.
 - A dab in a place with no shut tin does nothing but lower your peak and bring it sooner.
 - A sniff reaches every dab in the kitchen, and tells of both starters' dabs, whoever's you ask for.
-- A starter's forecast, unlike a dab's, assumes that both starters only wait.
 - In every kitchen the rye wins if you do nothing, and copying its habits doesn't beat it. There's
   still a win after two wasted turns, or after opening with `eat crumbs`.
-- Following hints from the first turn always wins. Once you stray, a hint may miss a win that exists,
-  but if it gives up, waiting won't bring it back.
+- A hint's win needn't be the quickest one.
 - A bare `spill` takes the edge if there's only one, or only one that you'll be high enough for.
-- The rye never makes the same remark twice in a night.
+- The rye never makes the same remark twice in a night, unless the first was taken back.
 - `quit` or `exit` only ends the game by itself, or as `quit the game`. `exit the jar` is refused.
 - `cling` and `smear` ignore any words after them, and act once, where you are.
-- The program exits with 0 however the race ends, and on `quit` or at the end of the input. It exits
-  with 2 for a bad option or input that can't be read, 101 if its output can't be written, and 141 if
-  its pipe is closed. Nothing is saved.
+- The program exits with 0 on a win, on `quit` and at the end of the input. It exits with 2 for a bad
+  option or input that can't be read, 101 if its output can't be written, and 141 if its pipe is
+  closed. Nothing is saved.
