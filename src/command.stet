@@ -4,11 +4,11 @@ import ./night { dawn }
 import ./place { Place }
 import ./race { Move }
 
-pub type WaitCount = Int where 1 <= it <= dawn
+pub type TurnCount = Int where 1 <= it <= dawn
 
 pub type Command =
   | play(Move)
-  | wait_for(WaitCount)  // Waits for up to this many turns.
+  | wait_for(TurnCount)  // Waits for up to this many turns.
   | eat_something        // `eat`, with no food named.
   | spill_somewhere      // `spill`, with no place named.
   | sniff(Subject)
@@ -17,6 +17,9 @@ pub type Command =
   | map
   | hint
   | help
+  | undo_line  // `undo`, with no count.
+  | undo_turns(TurnCount)
+  | restart
   | quit
 
 pub type Subject = everything | dabs | dabs_in(Place) | yourself | rye
@@ -28,6 +31,7 @@ pub type Confusion =
   | unknown_place
   | unknown_subject
   | bad_count
+  | bad_undo_count
   | unclear_quit
 
 // Words that make a command read better, but don't change it.
@@ -36,12 +40,19 @@ const filler: List<Text> = [
   "for", "of", "turn", "turns", "around",
 ]
 
-// In lower case, without filler or the punctuation that follows a word.
-fn telling_words(text: Str) -> List<Text> {
+// In lower case, without the punctuation that follows a word.
+fn all_words(text: Str) -> List<Text> {
   lowered = text.lower_ascii()
-  lowered.words()
-    .map(word => copy word.trim_end_chars(ascii_set(".,!")))
-    .filter(word => not filler.has(word))
+  lowered.words().map(word => copy word.trim_end_chars(ascii_set(".,!")))
+}
+
+fn telling_words(text: Str) -> List<Text> { all_words(text).filter(word => not filler.has(word)) }
+
+// Whether the line stops at its verb. Even filler counts here, since `undo a turn` doesn't ask for
+// all that a bare `undo` may take back.
+fn is_bare(line: Str) -> Bool {
+  words = all_words(line)
+  words.find_where(word => not filler.has(word)) == words.size - 1
 }
 
 // A place goes by its name on the map, or by its title in the reports.
@@ -69,11 +80,14 @@ fn parse_subject(words: [Text]) -> Subject {
   }
 }
 
+fn count_named(words: [Text]) -> TurnCount? {
+  [word] = words else return none
+  TurnCount.of(try word.to_int())
+}
+
 fn parse_wait(words: [Text]) -> Command {
   if words.is_empty() { return :play(:wait) }
-  [word] = words else fail Confusion.bad_count
-  count = word.to_int() else fail Confusion.bad_count
-  :wait_for(WaitCount.of(count) else fail Confusion.bad_count)
+  :wait_for(count_named(words) else fail Confusion.bad_count)
 }
 
 pub fn parse(line: Str) -> Command {
@@ -99,6 +113,9 @@ pub fn parse(line: Str) -> Command {
     "map" | "m" => :map
     "hint" => :hint
     "help" | "?" => :help
+    "undo" if is_bare(line) => :undo_line
+    "undo" => :undo_turns(count_named(rest) else fail Confusion.bad_undo_count)
+    "restart" if is_bare(line) => :restart
     "quit" | "exit" | "q" => {
       if rest.any(word => word != "game") { fail Confusion.unclear_quit }
       :quit

@@ -58,6 +58,18 @@ test "a fraction of a turn isn't read as whole turns" {
   expect parse("Wait 5.") == :wait_for(5)
 }
 
+test "an undo is bare, or has a count of turns" {
+  expect parse("Undo!") == :undo_line
+  expect parse("undo 1") == :undo_turns(1) and parse("undo 36 turns") == :undo_turns(36)
+  count = each("0", "-1", "37", "1.5", ".5", "1 2", "all", "a turn", "99999999999999999999")
+  expect parse("undo {count}") fails :bad_undo_count
+}
+
+test "no word may follow a restart" {
+  expect parse(" RESTART. ") == :restart
+  expect parse("restart {each("3", "now", "the game", "the turn", "restart")}") fails :unknown_verb
+}
+
 test "no line makes the parser panic" (line: Text) {
   _ = parse(line) catch _ {}
 }

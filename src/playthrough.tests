@@ -88,3 +88,50 @@ test "sniffing a place gives just that place's share of a sniff of every dab" (s
     _ = session.answer(random_line(edit rng))
   }
 }
+
+// A line that spent time, and how many turns it took.
+data Spent { line: Text, turns: Int }
+
+// What's left of these lines when the night goes back to this turn.
+fn standing_at(lines: [Spent], turn: Int) -> List<Spent> {
+  var standing = List<Spent>(), left = turn
+  for spent in lines {
+    if left == 0 { break }
+    standing.push(
+      if spent.turns <= left { spent } else { Spent { line: "wait {left}", turns: left } }
+    )
+    left -= min(spent.turns, left)
+  }
+
+  standing
+}
+
+test "after turns are taken back, it's as if only the lines that stand had been typed" (seed: u64) {
+  var rng = random.new(seed), standing = List<Spent>()
+  kitchen = draw_kitchen(edit rng)
+  var session = Session.new(seed, kitchen, []), twin = Session.new(seed, kitchen, [])
+  for _ in 0..150 {
+    if session.is_over() { break }
+    turn = standing.sum(spent => spent.turns)
+    count = rng.between(1, 4)
+    if turn == 0 or rng.below(12) > 0 {
+      line = if rng.below(12) == 0 { "wait {count}" } else { random_line(edit rng) }
+      report = session.answer(line)
+      expect report.filter(told => not told.starts_with("You took back")) == twin.answer(line)
+      if turn_of(report) > turn { standing.push(Spent { line, turns: turn_of(report) - turn }) }
+      continue
+    }
+
+    (line, back_to) = match rng.below(8) {
+      0 => ("restart", 0)
+      1..=3 => ("undo", turn - standing[standing.size - 1].turns)
+      else => ("undo {count}", max(turn - count, 0))
+    }
+
+    // The twin never takes a turn back. It starts again, and is only told what stands.
+    standing = standing_at(standing, back_to)
+    twin = Session.new(seed, kitchen, [])
+    for spent in standing { _ = twin.answer(spent.line) }
+    expect session.answer(line)[1..] == twin.answer("look")
+  }
+}

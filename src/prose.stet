@@ -33,6 +33,8 @@ pub const help: List<Text> = [
   "  sniff [dab, PLACE, rye or me]   How near it is to its peak.",
   "  listen       Where the warmth is going.",
   "  map          Every edge, snack and tin ahead, and the rye's route.",
+  "  undo [N]     Take back your last line that spent time, or N turns.",
+  "  restart      Take back every turn.",
   "  look, hint, help, quit",
   "The strokes show the night so far: fat is rising, and dry is slumped.",
 ]
@@ -44,6 +46,7 @@ pub table puzzlement(confusion: Confusion) -> Str {
   :unknown_place   => "You know of no such place. LOOK lists the edges here."
   :unknown_subject => "You can sniff a dab, a place, the rye or yourself."
   :bad_count       => "You can wait from 1 to 36 turns."
+  :bad_undo_count  => "You can undo from 1 to 36 turns."
   :unclear_quit    => "To leave a place, SPILL. To give up the night, type QUIT by itself."
 }
 

@@ -1,13 +1,13 @@
 // One night's play: it takes each line that the player types, and returns the report.
 import unicode/wrapping
 import ./brush { stroke }
-import ./command { Command, WaitCount, parse, spelled }
+import ./command { Command, TurnCount, parse, spelled }
 import ./dough { Dough }
 import ./habit { is_turn, play_turn, replay }
 import ./heckler { Heckler }
 import ./kitchen { Kitchen }
 import ./news { Event, events }
-import ./night { clock }
+import ./night { Turn, clock, turns }
 import ./prose
 import ./race { Move, Race }
 import ./search { find_patient_win, is_win }
@@ -21,19 +21,25 @@ pub type Session {
   seed: u64,
   kitchen: Kitchen,
   race: Race,
-  moves: ProofOnly<List<Move>>,  // Every move that you've made.
+  moves: List<Move>,  // Every move that you've made, and haven't taken back.
+  stops: List<Turn>,  // Midnight, and the turn on which each line of those moves ended.
   your_history: List<Dough>,
   ryes_history: List<Dough>,
   plan: List<Move>,  // The rest of a known win, or empty if you've strayed from it.
   heckler: Heckler,
+  taken_back: Size,  // Counts turns, since the program started.
   has_quit: Bool,
 }
   // The race is just what your moves have made of it since midnight, a turn at a time.
   claim replay(Race.start(), @kitchen, @moves) == @race and @moves.size == @race.turn
 
-  // No move is ever taken back, and the kitchen stays the one that the seed dealt.
+  // The kitchen stays the one that the seed dealt.
+  claim every method { @kitchen == old @kitchen and @seed == old @seed }
+
+  // Moves are only added or taken back at the end, and each one that's taken back is counted.
   claim every method {
-    (old @moves).is_prefix_of(@moves) and @kitchen == old @kitchen and @seed == old @seed
+    ((old @moves).is_prefix_of(@moves) or @moves.is_prefix_of(old @moves))
+      and @taken_back == old @taken_back + max((old @moves).size - @moves.size, 0)
   }
 
   // Each stroke covers every turn so far, and ends with how that starter is now.
@@ -50,7 +56,9 @@ pub type Session {
   // A hint never misleads, and the plan that it comes from lasts for as long as you follow it.
   claim @plan.is_empty() or is_win(@race, @kitchen, @plan)
   claim every method {
-    if not (old @plan).is_empty() and @moves.is_prefix_of(old @moves + old @plan) {
+    if not (old @plan).is_empty()
+        and (old @moves).is_prefix_of(@moves)
+        and @moves.is_prefix_of(old @moves + old @plan) {
       @moves + @plan == old @moves + old @plan
     }
   }
@@ -58,18 +66,20 @@ pub type Session {
 pub fn Session.new(seed: u64, kitchen: Kitchen, plan: [Move]) -> Session {
   proved require plan.is_empty() or is_win(Race.start(), kitchen, plan)
   claim result.seed == seed and result.kitchen == kitchen and result.plan == plan
-  claim result.race == Race.start() and not result.has_quit
+  claim result.race == Race.start() and not result.has_quit and result.taken_back == 0
 
   race = Race.start()
   Session {
     seed,
     kitchen,
     race,
-    moves: proof_only([]),
+    moves: [],
+    stops: [0],
     your_history: [race.you.dough],
     ryes_history: [race.rye.dough],
     plan,
     heckler: Heckler.new(seed),
+    taken_back: 0,
     has_quit: false,
   }
 }
@@ -120,11 +130,15 @@ spec fn Session.ends_with_strokes(self, lines: [Text]) -> Bool {
 
 spec fn Session.has_obeyed(self, before: Session, command: Command) -> Bool {
   if @has_quit != (before.has_quit or command == :quit) { return false }
-  is_unchanged = @race == before.race and @moves == before.moves
+  is_unchanged = @race == before.race and @moves == before.moves and @stops == before.stops
   match command {
     :play(move) => @has_attempted(before, move)
     :wait_for(count) => @has_waited(before, count)
     :spill_somewhere => @has_spilled_or_asked(before)
+    :undo_line =>
+      @is_back_at(before, before.stops.last_where(stop => stop < before.race.turn) else 0)
+    :undo_turns(count) => @is_back_at(before, max(before.race.turn - count, 0))
+    :restart => @is_back_at(before, 0)
     :eat_something | :sniff(_) | :look | :listen | :map | :hint | :help | :quit => is_unchanged
   }
 }
@@ -132,7 +146,9 @@ spec fn Session.has_obeyed(self, before: Session, command: Command) -> Bool {
 // A move that the rules allow takes one turn, and one that they refuse changes nothing.
 spec fn Session.has_attempted(self, before: Session, move: Move) -> Bool {
   if not before.race.allows(@kitchen, before.race.you, move) { return identical(self, before) }
-  @moves == before.moves + [move] and is_turn(before.race, @kitchen, move, @race)
+  @moves == before.moves + [move]
+    and @stops == before.stops + [@race.turn]
+    and is_turn(before.race, @kitchen, move, @race)
 }
 
 // A bare spill never chooses for you, and never asks if there's just one edge that you can reach.
@@ -149,9 +165,18 @@ spec fn Session.has_waited(self, before: Session, count: Int) -> Bool {
   was_rising = before.race.you.dough.food > 0
   is_rise_over = was_rising and @race.you.dough.food == 0
   (waited == count or (1 <= waited < count and (@is_over() or is_rise_over)))
+    and @stops == before.stops + [@race.turn]
     and every at in before.moves.size..@moves.size {
       @moves[at] == :wait and (@your_history[at].food > 0) == was_rising
     }
+}
+
+// The moves before this turn stand, and so do their lines. One that's cut short now ends here.
+spec fn Session.is_back_at(self, before: Session, turn: Int) -> Bool {
+  if turn == before.race.turn { return identical(self, before) }
+  0 <= turn < before.race.turn
+    and @moves == before.moves[..turn]
+    and @stops == before.stops.filter(stop => stop < turn) + [@race.turn]
 }
 
 // A line that fits is left alone, so that columns keep their spacing.
@@ -174,6 +199,9 @@ fn Session.obey(edit self, command: Command) -> List<Text> {
     :map => senses.map(@race, @kitchen)
     :hint => [@hint()]
     :help => prose.help
+    :undo_line => @undo_to(@stops.last_where(stop => stop < @race.turn) else 0)
+    :undo_turns(count) => @undo_to(max(@race.turn - count, 0))
+    :restart => @undo_to(0)
     :quit => {
       @has_quit = true
       ["You settle where you are, and form a crust. {@replay_note()}"]
@@ -199,7 +227,7 @@ fn Session.spill_somewhere(edit self) -> List<Text> {
 }
 
 // Stops early when your rise ends, whether that's at your peak or flat under salt.
-fn Session.wait_for(edit self, count: WaitCount) -> List<Text> {
+fn Session.wait_for(edit self, count: TurnCount) -> List<Text> {
   claim @has_waited(old self, count)
 
   was_rising = @race.you.dough.phase() == :rising
@@ -220,12 +248,14 @@ fn Session.play(edit self, move: Move) -> List<Event> {
   @your_history.push(next.you.dough)
   @ryes_history.push(next.rye.dough)
   @race = next
-  @moves = proof_only(@moves + [move])
+  @moves.push(move)
   if @plan.first() == move { _ = @plan.remove(0) } else { @plan.clear() }
   happened
 }
 
+// Ends a line that spent time.
 fn Session.tell(edit self, happened: [Event]) -> List<Text> {
+  @stops.push(@race.turn)
   story = if happened.is_empty() {
     "You wait. Bubbles tick."
   } else {
@@ -235,7 +265,33 @@ fn Session.tell(edit self, happened: [Event]) -> List<Text> {
   var paragraphs: List<Text> = [story]
   if @heckler.remark(happened, @race) is some(remark) { paragraphs.push(remark) }
   ending = @race.ending() else return paragraphs + status(@race, @kitchen)
-  paragraphs + ["", "{clock(@race.turn)} {prose.finale(ending)}", @replay_note()]
+  paragraphs.append(["", "{clock(@race.turn)} {prose.finale(ending)}"])
+  if ending == :won and @taken_back > 0 { paragraphs.push("You took back {turns(@taken_back)}.") }
+  paragraphs + [@replay_note()]
+}
+
+fn Session.undo_to(edit self, turn: Turn) -> List<Text> {
+  if @race.turn == 0 { ["The night has only just begun."] } else { @knock_back(turn) }
+}
+
+// Plays the lines that stand in a new session, so that nothing is left of the others. It has to go
+// a line at a time, since the rye makes one remark for all the turns of a wait.
+fn Session.knock_back(edit self, turn: Turn) -> List<Text> {
+  require turn < @race.turn
+  claim @is_back_at(old self, turn) and @has_quit == old @has_quit
+
+  var earlier = Session.new(@seed, @kitchen, []), happened = List<Event>()
+  for move in @moves[..turn] {
+    happened.append(earlier.play(move))
+    if earlier.race.turn == turn or @stops.has(earlier.race.turn) {
+      _ = earlier.tell(happened)
+      happened.clear()
+    }
+  }
+
+  count = @race.turn - turn
+  self = Session { ..earlier, taken_back: @taken_back + count, has_quit: @has_quit }
+  ["You knock the night back {turns(count)}, to {clock(turn)}."] + status(@race, @kitchen)
 }
 
 fn Session.hint(edit self) -> Text {

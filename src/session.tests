@@ -27,6 +27,9 @@ test "looking, nonsense and refused moves take no turn" {
     "listen",
     "hint",
     "help",
+    "undo",
+    "undo 3",
+    "restart",
     "",
     "dance",
     "eat",
@@ -104,4 +107,35 @@ test "hints lead to a win after a detour, and admit it when they can't" {
 
   expect session.race.ending() == :won
   expect report_after(["wait 6", "hint"])[0].contains("can't find a way")
+}
+
+test "an undo takes back the last line that spent time, and then looks" {
+  expect report_after(["eat oats", "wait 2", "look", "spill bowl", "undo"])
+    == ["You knock the night back 2 turns, to 00:10."] + report_after(["eat oats", "look"])
+}
+
+test "a wait that's cut short counts as the shorter wait" {
+  expect report_after(["wait", "wait 4", "undo 1"])[0]
+    == "You knock the night back 1 turn, to 00:40."
+  expect report_after(["wait", "wait 4", "undo 1", "undo"])[0]
+    == "You knock the night back 3 turns, to 00:10."
+}
+
+test "the night goes back as far as midnight" {
+  expect report_after(["eat oats", "wait 2", each("restart", "undo 3", "undo 36")])[0]
+    == "You knock the night back 3 turns, to 00:00."
+  expect report_after([each("restart", "undo", "undo 1")])[0] == "The night has only just begun."
+}
+
+test "a win counts every turn that was taken back, if any was" {
+  win: List<Str> = ["eat crumbs", "wait", "spill", "eat oats", "wait 2", "spill"]
+  expect not report_after(["undo"] + win).join(" ").contains("You took back")
+  expect report_after(["wait", "undo"] + win).last_items(4)[..2]
+    == ["You took back 1 turn.", "To play this kitchen again, use --seed 7."]
+  expect report_after(["wait 3", "undo 2", "wait 4", "restart"] + win).has("You took back 7 turns.")
+}
+
+test "help lists the ways to take turns back" {
+  verb = each("undo", "restart")
+  expect report_after(["help"]).any(line => line.starts_with("  {verb} "))
 }
