@@ -64,6 +64,13 @@ test "a hint doesn't give up after one wasted turn" with scenarios {
   })
 }
 
+test "a hint finds the win that's left in kitchen 51" with scenarios {
+  with_game(() => {
+    run = run_command("--seed 51", input: "eat oats\nwait\nspill rack\neat oats\nhint\n")
+    expect run.stdout.lines().last_items(3)[0].starts_with("Your oldest bubbles whisper: ")
+  })
+}
+
 test "it reads no further once you quit or the race is over" with scenarios {
   with_game(() => {
     quit = run_command("--seed 1", input: "quit\n")

@@ -1,6 +1,7 @@
-// Looks for a way to beat the rye. It's a beam search, so it can miss a win that exists.
+// Looks for a quick way to beat the rye. It's a beam search, so it can miss a win that exists.
+// Dealing goes by what it finds, so a better search here would give seeds other kitchens.
 import ./habit { habitual_move, play_turn, replay, route }
-import ./kitchen { Kitchen }
+import ./kitchen { Food, Kitchen }
 import ./night { dawn }
 import ./race { Ending, Move, Race }
 
@@ -50,7 +51,7 @@ pub fn wins(start: Race, kitchen: Kitchen, moves: [Move]) -> Bool {
 
 pub fn your_moves(race: Race, kitchen: Kitchen) -> List<Move> {
   spills = kitchen.edges_from(race.you.place).map(edge => Move.spill(edge.to))
-  meals = race.foods(kitchen, race.you.place).map(food => Move.eat(food))
+  meals = Food.all.map(food => Move.eat(food))
   (spills + [:wait, :cling] + meals + [:smear]).filter(move => race.allows(kitchen, race.you, move))
 }
 
@@ -147,26 +148,4 @@ pub fn find_win(start: Race, kitchen: Kitchen) -> List<Move>? {
   moves = try best
   if not wins(start, kitchen, moves) { panic("the search's win doesn't replay") }
   moves
-}
-
-// The beam often drops a line that begins by doing nothing, so this searches again after each wait.
-pub fn find_patient_win(start: Race, kitchen: Kitchen) -> List<Move>? {
-  claim never panics
-  claim terminates
-  claim if result is some(moves) { is_win(start, kitchen, moves) }
-
-  var idle = Line { moves: [], race: start }
-  while idle.race.ending() is none {
-    decreases dawn - idle.race.turn
-    invariant idle.is_from(start, kitchen)
-
-    if find_win(idle.race, kitchen) is some(rest) {
-      proof a_replay_keeps_a_win(start, kitchen, idle.moves, rest)
-      return idle.moves + rest
-    }
-
-    idle.play(kitchen, :wait)
-  }
-
-  none
 }

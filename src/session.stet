@@ -10,12 +10,13 @@ import ./news { Event, events }
 import ./night { Turn, clock, turns }
 import ./prose
 import ./race { Move, Race }
-import ./search { find_patient_win, is_win }
+import ./search { is_win }
 import ./senses
+import ./solver { solve }
 import ./status { edge_list, food_list, status }
 
 const line_width = 79
-const no_hint = "Your bubbles can't find a way to beat the rye from here."
+const no_hint = "The rye can't be beaten from here. REWIND to your last chance."
 
 pub type Session {
   seed: u64,
@@ -297,7 +298,7 @@ fn Session.knock_back(edit self, turn: Turn) -> List<Text> {
 fn Session.hint(edit self) -> Text {
   claim if @plan.first() is some(move) { result == whisper(move) } else { result == no_hint }
 
-  if @plan.is_empty() { @plan = find_patient_win(@race, @kitchen) else [] }
+  if @plan.is_empty() { @plan = solve(@race, @kitchen) else [] }
   move = @plan.first() else return no_hint
   whisper(move)
 }

@@ -106,7 +106,8 @@ test "hints lead to a win after a detour, and admit it when they can't" {
   }
 
   expect session.race.ending() == :won
-  expect report_after(["wait 6", "hint"])[0].contains("can't find a way")
+  expect report_after(["wait 6", "hint"])[0]
+    == "The rye can't be beaten from here. REWIND to your last chance."
 }
 
 test "an undo takes back the last line that spent time, and then looks" {

@@ -33,7 +33,8 @@ def hint(game):
 
 def hints_win(seed, opening):
     with start(seed) as game:
-        say(game, opening)
+        for line in opening.split(", "):
+            say(game, line)
         for _ in range(36):
             move = hint(game)
             assert move, f"the hints gave up in kitchen {seed}, after `{opening}`"
@@ -62,3 +63,6 @@ for seed in [*range(5), 31, 34, 134]:
     for opening in ["wait", "wait 2", "eat crumbs"]:
         hints_win(seed, opening)
     waiting_brings_no_hint_back(seed)
+
+# The beam search finds no win here, so these hints come from trying every move.
+hints_win(51, "eat oats, wait, spill rack, eat oats")

@@ -1,0 +1,59 @@
+import random
+import ./deal { deal }
+import ./draw { draw_kitchen }
+import ./fixtures { galley, waits }
+import ./habit { play_turn }
+import ./kitchen { Food }
+import ./search { wins }
+
+fn race_after(kitchen: Kitchen, moves: [Move]) -> Race {
+  var race = Race.start()
+  for move in moves { race = play_turn(race, kitchen, move) }
+  race
+}
+
+fn allowed_moves(race: Race, kitchen: Kitchen) -> List<Move> {
+  moves = Place.all.map(to => Move.spill(to))
+    + Food.all.map(food => Move.eat(food))
+    + [:wait, :cling, :smear]
+  moves.filter(move => race.allows(kitchen, race.you, move))
+}
+
+// The plain version: it plays out every list of moves, and remembers nothing.
+fn can_be_won(race: Race, kitchen: Kitchen) -> Bool {
+  if race.ending() is some(ending) { return ending == :won }
+  allowed_moves(race, kitchen).any(move => can_be_won(play_turn(race, kitchen, move), kitchen))
+}
+
+test "it finds a win that the beam search misses" {
+  kitchen = deal(51).kitchen
+  race = race_after(kitchen, [:eat(:oats), :wait, :spill(:rack), :eat(:oats)])
+  expect find_win(race, kitchen) is none
+  expect solve(race, kitchen) is some(moves) and wins(race, kitchen, moves)
+}
+
+test "a dead heat isn't a win" {
+  kitchen = Kitchen { ..galley(), tins: [] }
+  expect solve(race_after(kitchen, waits(1)), kitchen) is not none
+  expect solve(race_after(kitchen, waits(2)), kitchen) is none
+}
+
+test "late in a close race, it agrees with playing out every list of moves" (seed: u64) {
+  var rng = random.new(seed), races: List<Race> = [Race.start()], solver = Solver {}
+  kitchen = draw_kitchen(edit rng)
+  while races.last() is some(race) and race.ending() is none {
+    move = if rng.below(6) > 0 {
+      habitual_move(race, kitchen, race.you)
+    } else {
+      rng.choice(allowed_moves(race, kitchen)) else panic("waiting is always allowed")
+    }
+
+    races.push(play_turn(race, kitchen, move))
+  }
+
+  for race in reverse races.last_items(7) {
+    found = solver.explore(race, kitchen)
+    expect (found is not none) == can_be_won(race, kitchen)
+    if found is some(moves) { expect wins(race, kitchen, moves) }
+  }
+}
