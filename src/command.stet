@@ -20,6 +20,7 @@ pub type Command =
   | undo_line  // `undo`, with no count.
   | undo_turns(TurnCount)
   | restart
+  | rewind
   | quit
 
 pub type Subject = everything | dabs | dabs_in(Place) | yourself | rye
@@ -116,6 +117,7 @@ pub fn parse(line: Str) -> Command {
     "undo" if is_bare(line) => :undo_line
     "undo" => :undo_turns(count_named(rest) else fail Confusion.bad_undo_count)
     "restart" if is_bare(line) => :restart
+    "rewind" if is_bare(line) => :rewind
     "quit" | "exit" | "q" => {
       if rest.any(word => word != "game") { fail Confusion.unclear_quit }
       :quit

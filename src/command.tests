@@ -65,9 +65,10 @@ test "an undo is bare, or has a count of turns" {
   expect parse("undo {count}") fails :bad_undo_count
 }
 
-test "no word may follow a restart" {
-  expect parse(" RESTART. ") == :restart
-  expect parse("restart {each("3", "now", "the game", "the turn", "restart")}") fails :unknown_verb
+test "no word may follow a restart or a rewind" {
+  expect parse(" RESTART. ") == :restart and parse("rewind") == :rewind
+  verb = each("restart", "rewind")
+  expect parse("{verb} {each("3", "now", "the game", "the turn", verb)}") fails :unknown_verb
 }
 
 test "no line makes the parser panic" (line: Text) {

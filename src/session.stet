@@ -12,7 +12,7 @@ import ./prose
 import ./race { Move, Race }
 import ./search { is_win }
 import ./senses
-import ./solver { solve }
+import ./solver { last_chance, solve }
 import ./status { edge_list, food_list, status }
 
 const line_width = 79
@@ -140,6 +140,7 @@ spec fn Session.has_obeyed(self, before: Session, command: Command) -> Bool {
       @is_back_at(before, before.stops.last_where(stop => stop < before.race.turn) else 0)
     :undo_turns(count) => @is_back_at(before, max(before.race.turn - count, 0))
     :restart => @is_back_at(before, 0)
+    :rewind => @is_back_at(before, last_chance(@kitchen, before.moves))
     :eat_something | :sniff(_) | :look | :listen | :map | :hint | :help | :quit => is_unchanged
   }
 }
@@ -203,6 +204,7 @@ fn Session.obey(edit self, command: Command) -> List<Text> {
     :undo_line => @undo_to(@stops.last_where(stop => stop < @race.turn) else 0)
     :undo_turns(count) => @undo_to(max(@race.turn - count, 0))
     :restart => @undo_to(0)
+    :rewind => @rewind()
     :quit => {
       @has_quit = true
       ["You settle where you are, and form a crust. {@replay_note()}"]
@@ -273,6 +275,11 @@ fn Session.tell(edit self, happened: [Event]) -> List<Text> {
 
 fn Session.undo_to(edit self, turn: Turn) -> List<Text> {
   if @race.turn == 0 { ["The night has only just begun."] } else { @knock_back(turn) }
+}
+
+fn Session.rewind(edit self) -> List<Text> {
+  turn = last_chance(@kitchen, @moves)
+  if turn == @race.turn { ["Nothing is lost yet."] } else { @knock_back(turn) }
 }
 
 // Plays the lines that stand in a new session, so that nothing is left of the others. It has to go

@@ -30,6 +30,7 @@ test "looking, nonsense and refused moves take no turn" {
     "undo",
     "undo 3",
     "restart",
+    "rewind",
     "",
     "dance",
     "eat",
@@ -128,6 +129,16 @@ test "the night goes back as far as midnight" {
   expect report_after([each("restart", "undo", "undo 1")])[0] == "The night has only just begun."
 }
 
+test "a rewind goes back to the last chance, which may be now" {
+  // Your quickest way takes 7 turns and the rye's takes 9, so there's one to spare.
+  lost: List<Str> = ["wait 6", "rewind"]
+  expect report_after(lost)[0] == "You knock the night back 5 turns, to 00:10."
+  expect report_after(lost + ["hint"])[0].starts_with("Your oldest bubbles whisper: ")
+  expect report_after(lost + ["wait", "hint"])[0].starts_with("The rye can't be beaten")
+  expect report_after(lost + ["rewind"])[0] == "Nothing is lost yet."
+  expect report_after(["rewind"])[0] == "Nothing is lost yet."
+}
+
 test "a win counts every turn that was taken back, if any was" {
   win: List<Str> = ["eat crumbs", "wait", "spill", "eat oats", "wait 2", "spill"]
   expect not report_after(["undo"] + win).join(" ").contains("You took back")
@@ -137,6 +148,6 @@ test "a win counts every turn that was taken back, if any was" {
 }
 
 test "help lists the ways to take turns back" {
-  verb = each("undo", "restart")
+  verb = each("undo", "restart", "rewind")
   expect report_after(["help"]).any(line => line.starts_with("  {verb} "))
 }

@@ -1,8 +1,9 @@
 // Says for certain whether the rye can be beaten, by trying every move that could make a
 // difference.
 import ./dough { Dough }
-import ./habit { habitual_move }
+import ./habit { habitual_move, play_turn }
 import ./kitchen { Kitchen }
+import ./night { Turn }
 import ./place { Place }
 import ./race { Grip, Move, Race }
 import ./scene { Scene, scene_of }
@@ -41,4 +42,19 @@ pub fn solve(race: Race, kitchen: Kitchen) -> List<Move>? {
 
   var solver = Solver {}
   find_win(race, kitchen) else solver.explore(race, kitchen)
+}
+
+// The latest turn of this night from which the race can be won. Midnight isn't searched, since
+// every kitchen that's dealt can be won from there.
+pub fn last_chance(kitchen: Kitchen, moves: [Move]) -> Turn {
+  var races: List<Race> = [Race.start()]
+  for turn, move in moves { races.push(play_turn(races[turn], kitchen, move)) }
+
+  // Going backward, each search can skip all that the ones before it have ruled out.
+  var solver = Solver {}
+  for turn in reverse 1..races.size {
+    if solver.explore(races[turn], kitchen) is not none { return turn }
+  }
+
+  0
 }

@@ -3,7 +3,7 @@ import ./deal { deal }
 import ./draw { draw_kitchen }
 import ./fixtures { galley, waits }
 import ./habit { play_turn }
-import ./kitchen { Food }
+import ./kitchen { Edge, Food }
 import ./search { wins }
 
 fn race_after(kitchen: Kitchen, moves: [Move]) -> Race {
@@ -56,4 +56,19 @@ test "late in a close race, it agrees with playing out every list of moves" (see
     expect (found is not none) == can_be_won(race, kitchen)
     if found is some(moves) { expect wins(race, kitchen, moves) }
   }
+}
+
+test "the last chance is the turn of the first move that loses" {
+  kitchen = Kitchen { ..galley(), tins: [] }
+  expect last_chance(kitchen, []) == 0
+  expect last_chance(kitchen, waits(each(1..=9))) == 1
+
+  // Here the rye needs only four turns, so there's none to waste.
+  hasty = Kitchen {
+    ..kitchen,
+    edges: [Edge { from: :jar, to: :bowl, rim: 4 }, Edge { from: :shelf, to: :bowl, rim: 6 }],
+  }
+
+  expect last_chance(hasty, [:eat(:crumbs), :wait]) == 2
+  expect last_chance(hasty, waits(2)) == 0
 }
