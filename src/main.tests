@@ -1,5 +1,6 @@
 // These tests run the real main on a simulated machine.
 import server/scenarios { run_command }
+import ./command { spelled }
 
 fn with_game(scene: fn()) { scenarios.run(main, autostart: false, scene) }
 
@@ -71,12 +72,15 @@ test "a hint finds the win that's left in kitchen 51" with scenarios {
   })
 }
 
-test "it reads no further once you quit or the race is over" with scenarios {
+test "it reads no further once you quit or win, but it does after a loss" with scenarios {
   with_game(() => {
     quit = run_command("--seed 1", input: "quit\n")
     expect quit.exit_code == 0 and run_command("--seed 1", input: "quit\nwait\n") == quit
     lost = run_command("--seed 1", input: "wait 36\nhelp\n")
-    expect lost.exit_code == 0 and not lost.stdout.contains("These take a turn")
+    expect lost.exit_code == 0 and lost.stdout.contains("These take a turn")
+    moves = deal(1).solution.map(move => "{spelled(move)}\n").join("")
+    won = run_command("--seed 1", input: moves)
+    expect won.exit_code == 0 and run_command("--seed 1", input: moves + "undo\n") == won
   })
 }
 

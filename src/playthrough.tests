@@ -25,7 +25,7 @@ fn turn_of(report: [Text]) -> Int { (report[report.size - 1].char_count() - 6) /
 test "reports fit the screen, and each turn only adds to the strokes" (seed: u64) {
   var rng = random.new(seed)
   var session = new_session(edit rng), previous = session.opening()
-  while not session.is_over() {
+  while session.is_racing() {
     report = session.answer(random_line(edit rng))
     expect report.all(line => line.char_count() < 80)
     expect turn_of(report) - turn_of(previous) is 0 | 1
@@ -40,7 +40,7 @@ test "reports fit the screen, and each turn only adds to the strokes" (seed: u64
 test "the rye never makes the same remark twice in a night" (seed: u64) {
   var rng = random.new(seed)
   var session = new_session(edit rng), heard = List<Text>()
-  while not session.is_over() {
+  while session.is_racing() {
     heard.append(session.answer(random_line(edit rng)).filter(line => line.starts_with("\"")))
   }
 
@@ -60,7 +60,7 @@ fn promised_peaks(report: [Text], owner: Str) -> List<Int?> {
 test "a dab peaks on the turn that its first sniff promised, whatever happens next" (seed: u64) {
   var rng = random.new(seed)
   var session = new_session(edit rng), promises = Map<(Text, Int), Int>()
-  while not session.is_over() {
+  while session.is_racing() {
     report = session.answer("sniff dabs")
     for owner in ["Your", "The rye's"] {
       for at, peak in promised_peaks(report, owner) {
@@ -77,7 +77,7 @@ test "a dab peaks on the turn that its first sniff promised, whatever happens ne
 test "sniffing a place gives just that place's share of a sniff of every dab" (seed: u64) {
   var rng = random.new(seed)
   var session = new_session(edit rng)
-  while not session.is_over() {
+  while session.is_racing() {
     everywhere = session.answer("sniff dabs").filter(line => line.contains(" smells of "))
     place = rng.choice(Place.all) else panic("there are places")
     here = everywhere.filter(line => line.contains("dab {place.located()} smells"))

@@ -1,7 +1,7 @@
 // One night's play: it takes each line that the player types, and returns the report.
 import unicode/wrapping
 import ./brush { stroke }
-import ./command { Command, TurnCount, parse, spelled }
+import ./command { Command, Confusion, TurnCount, parse, spelled }
 import ./dough { Dough }
 import ./habit { is_turn, play_turn, replay }
 import ./heckler { Heckler }
@@ -9,7 +9,7 @@ import ./kitchen { Kitchen }
 import ./news { Event, events }
 import ./night { Turn, clock, turns }
 import ./prose
-import ./race { Move, Race }
+import ./race { Ending, Move, Race }
 import ./search { is_win }
 import ./senses
 import ./solver { last_chance, solve }
@@ -17,6 +17,7 @@ import ./status { edge_list, food_list, status }
 
 const line_width = 79
 const no_hint = "The rye can't be beaten from here. REWIND to your last chance."
+const too_late = "The race is over. REWIND, UNDO, RESTART or QUIT."
 
 pub type Session {
   seed: u64,
@@ -85,7 +86,14 @@ pub fn Session.new(seed: u64, kitchen: Kitchen, plan: [Move]) -> Session {
   }
 }
 
-pub fn Session.is_over(self) -> Bool { @has_quit or @race.ending() is not none }
+// Any other ending can still be taken back.
+pub fn Session.is_over(self) -> Bool { @has_quit or @race.ending() == :won }
+
+pub fn Session.is_racing(self) -> Bool { @race.ending() is none }
+
+fn works_after_the_race(command: Command) -> Bool {
+  command is :undo_line | :undo_turns(_) | :restart | :rewind | :help | :quit
+}
 
 pub fn Session.opening(self) -> List<Text> {
   claim @ends_with_strokes(result)
@@ -99,20 +107,32 @@ pub fn Session.answer(edit self, line: Str) -> List<Text> {
 
   // Nonsense changes nothing, and a command plays just the moves that it asks for.
   claim if parse(line) fails _ { identical(self, old self) }
-  claim if parse(line) returns command { @has_obeyed(old self, command) }
+  claim if parse(line) returns command {
+    if (old self).is_racing()
+        or command is :undo_line | :undo_turns(_) | :restart | :rewind | :help | :quit {
+      @has_obeyed(old self, command)
+    } else {
+      identical(self, old self) and result == @report([too_late])
+    }
+  }
 
   // A sniff is of what you asked about, as it is now. A hint is the first move of the plan.
-  claim if parse(line) returns :sniff(subject) {
+  claim if @is_racing() and parse(line) returns :sniff(subject) {
     result == @report(senses.sniff(@race, @kitchen, subject))
   }
 
-  claim if parse(line) returns :hint {
+  claim if @is_racing() and parse(line) returns :hint {
     result == @report([if @plan.first() is some(move) { whisper(move) } else { no_hint }])
   }
 
-  command = parse(line) catch confusion { return @report([prose.puzzlement(confusion)]) }
+  command = parse(line) catch confusion { return @report([@puzzlement(confusion)]) }
+  if not @is_racing() and not works_after_the_race(command) { return @report([too_late]) }
   paragraphs = @obey(command)
   @report(paragraphs)
+}
+
+fn Session.puzzlement(self, confusion: Confusion) -> Text {
+  if @is_racing() or confusion == :bad_undo_count { prose.puzzlement(confusion) } else { too_late }
 }
 
 fn Session.report(self, paragraphs: [Text]) -> List<Text> {
@@ -166,7 +186,7 @@ spec fn Session.has_waited(self, before: Session, count: Int) -> Bool {
   waited = @moves.size - before.moves.size
   was_rising = before.race.you.dough.food > 0
   is_rise_over = was_rising and @race.you.dough.food == 0
-  (waited == count or (1 <= waited < count and (@is_over() or is_rise_over)))
+  (waited == count or (1 <= waited < count and (not @is_racing() or is_rise_over)))
     and @stops == before.stops + [@race.turn]
     and every at in before.moves.size..@moves.size {
       @moves[at] == :wait and (@your_history[at].food > 0) == was_rising
@@ -239,7 +259,7 @@ fn Session.wait_for(edit self, count: TurnCount) -> List<Text> {
     invariant @moves.size == (old @moves).size + waited and (old @moves).is_prefix_of(@moves)
 
     happened.append(@play(:wait))
-    if @is_over() or (was_rising and @race.you.dough.phase() != :rising) { break }
+    if not @is_racing() or (was_rising and @race.you.dough.phase() != :rising) { break }
   }
 
   @tell(happened)
@@ -269,8 +289,19 @@ fn Session.tell(edit self, happened: [Event]) -> List<Text> {
   if @heckler.remark(happened, @race) is some(remark) { paragraphs.push(remark) }
   ending = @race.ending() else return paragraphs + status(@race, @kitchen)
   paragraphs.append(["", "{clock(@race.turn)} {prose.finale(ending)}"])
-  if ending == :won and @taken_back > 0 { paragraphs.push("You took back {turns(@taken_back)}.") }
-  paragraphs + [@replay_note()]
+  paragraphs + @postscript(ending) + [@replay_note()]
+}
+
+fn Session.postscript(self, ending: Ending) -> List<Text> {
+  if ending == :won {
+    return if @taken_back == 0 { [] } else { ["You took back {turns(@taken_back)}."] }
+  }
+
+  turn = last_chance(@kitchen, @moves)
+  [
+    "Your last chance was at {clock(turn)}, and your move was: {spelled(@moves[turn])}.",
+    "REWIND to it, or UNDO, RESTART or QUIT.",
+  ]
 }
 
 fn Session.undo_to(edit self, turn: Turn) -> List<Text> {

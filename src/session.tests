@@ -93,15 +93,16 @@ test "a dead heat isn't told as a win" {
 test "if nobody reaches the bowl, the night ends at dawn" {
   kitchen = Kitchen { ..galley(), edges: galley().edges.filter(edge => edge.to != :bowl) }
   var session = Session.new(7, kitchen, [])
-  expect session.answer("wait 35").any(line => line.starts_with("05:50")) and not session.is_over()
-  expect session.answer("wait 9").join(" ").contains("NOBODY IS BAKED") and session.is_over()
+  expect session.answer("wait 35").any(line => line.starts_with("05:50")) and session.is_racing()
+  expect session.answer("wait 9").join(" ").contains("NOBODY IS BAKED")
+  expect not session.is_racing() and not session.is_over()
 }
 
 test "hints lead to a win after a detour, and admit it when they can't" {
   plan: List<Move> = [:eat(:crumbs), :wait, :spill(:rack), :eat(:oats), :wait, :wait, :spill(:bowl)]
   var session = Session.new(7, galley(), plan)
   _ = session.answer("eat oats")
-  while not session.is_over() {
+  while session.is_racing() {
     hint = session.answer("hint")[0]
     _ = session.answer(hint.trim_prefix("Your oldest bubbles whisper: "))
   }
@@ -150,4 +151,60 @@ test "a win counts every turn that was taken back, if any was" {
 test "help lists the ways to take turns back" {
   verb = each("undo", "restart", "rewind")
   expect report_after(["help"]).any(line => line.starts_with("  {verb} "))
+}
+
+test "a loss names the last chance, and the move as a hint would spell it" {
+  expect report_after(["z", "lick", "e the flour", "wait 36", "wait 36"]).last_items(5)[..3] == [
+    "Your last chance was at 00:10, and your move was: eat flour.",
+    "REWIND to it, or UNDO, RESTART or QUIT.",
+    "To play this kitchen again, use --seed 7.",
+  ]
+}
+
+test "dawn names a last chance too" {
+  kitchen = Kitchen { ..galley(), edges: galley().edges.filter(edge => edge.from is :jar | :rack) }
+  var session = Session.new(7, kitchen, [])
+  expect session.answer("wait 36").has("Your last chance was at 04:50, and your move was: wait.")
+  expect session.answer("rewind")[0] == "You knock the night back 7 turns, to 04:50."
+}
+
+test "once the race is over, turns can still be taken back" {
+  (line, expected) = each(
+    ("undo", "You knock the night back 8 turns, to 00:10."),
+    ("undo 1", "You knock the night back 1 turn, to 01:20."),
+    ("undo 0", "You can undo from 1 to 36 turns."),
+    ("restart", "You knock the night back 9 turns, to 00:00."),
+    ("rewind", "You knock the night back 8 turns, to 00:10."),
+    ("help", "These take a turn, for you, the rye and every dab:"),
+    ("quit", "You settle where you are, and form a crust. To play this kitchen again, use"),
+  )
+  expect report_after(["wait", "wait 36", line])[0] == expected
+}
+
+test "once the race is over, any other line is refused" {
+  line = each(
+    "wait",
+    "wait 2",
+    "wait 0",
+    "eat",
+    "eat oats",
+    "eat cat",
+    "spill",
+    "spill rack",
+    "cling",
+    "smear",
+    "sniff",
+    "look",
+    "listen",
+    "map",
+    "hint",
+    "",
+    "dance",
+    "rewind 3",
+    "restart now",
+    "exit the jar",
+  )
+  expect report_after(["wait 36", line])
+    == ["The race is over. REWIND, UNDO, RESTART or QUIT."]
+      + report_after(["wait 36"]).last_items(2)
 }
