@@ -1,4 +1,6 @@
 // These tests run the real main on a simulated machine.
+import codec
+import sha256 { sha256 }
 import server/scenarios { run_command }
 import ./command { spelled }
 
@@ -99,4 +101,138 @@ test "a bad seed is refused" with scenarios {
       expect run.exit_code == 2 and run.stdout == ""
     }
   })
+}
+
+// The rest are the owner's cases for taking turns back. Each lists the lines that begin in one of
+// these ways, and has a fingerprint of all that the owner expects it to print.
+const openings: List<Text> = [
+  "You knock", "The night has", "Nothing is lost", "You can undo", "The race is over",
+  "Your last chance", "You took back", "Your oldest", "The rye can't",
+]
+
+fn check_night(seed: Int, typed: Str, told: [Str], fingerprint: Str) {
+  with_game(() => {
+    run = run_command("--seed {seed}", input: typed.replace(", ", "\n") + "\n")
+    expect run.exit_code == 0 and run.stderr == ""
+    expect run.stdout.lines().filter(line => openings.any(opening => line.starts_with(opening)))
+      == told
+    expect codec.hex(sha256(run.stdout)[..8]) == fingerprint
+  })
+}
+
+test "undo skips free and refused lines, and stops at midnight" with scenarios {
+  check_night(
+    1,
+    "eat oats, wait, spill rack, sniff me, spill bowl, undo, spill rack, undo 2, undo, undo",
+    [
+      "You knock the night back 1 turn, to 00:20.",
+      "You knock the night back 2 turns, to 00:10.",
+      "You knock the night back 1 turn, to 00:00.",
+      "The night has only just begun.",
+    ],
+    "98b088b1740b8209",
+  )
+}
+
+test "undo N cuts a wait short, and a bad count is refused" with scenarios {
+  check_night(
+    2,
+    "restart, rewind, wait 5, undo 3, eat crumbs, undo, undo, wait 2, undo 0, undo 37, undo"
+      + " 1.5, undo 36",
+    [
+      "The night has only just begun.",
+      "Nothing is lost yet.",
+      "You knock the night back 3 turns, to 00:20.",
+      "You knock the night back 1 turn, to 00:20.",
+      "You knock the night back 2 turns, to 00:00.",
+      "You can undo from 1 to 36 turns.",
+      "You can undo from 1 to 36 turns.",
+      "You can undo from 1 to 36 turns.",
+      "You knock the night back 2 turns, to 00:00.",
+    ],
+    "057da05916487638",
+  )
+}
+
+test "a loss can be rewound, restarted or quit" with scenarios {
+  check_night(
+    2,
+    "wait 36, eat oats, hint, , rewind, rewind, wait 36, restart, quit, look",
+    [
+      "Your last chance was at 00:40, and your move was: wait.",
+      "The race is over. REWIND, UNDO, RESTART or QUIT.",
+      "The race is over. REWIND, UNDO, RESTART or QUIT.",
+      "The race is over. REWIND, UNDO, RESTART or QUIT.",
+      "You knock the night back 13 turns, to 00:40.",
+      "Nothing is lost yet.",
+      "Your last chance was at 00:40, and your move was: wait.",
+      "You knock the night back 17 turns, to 00:00.",
+    ],
+    "01897260114da460",
+  )
+}
+
+test "a hint gives up just after the last chance" with scenarios {
+  check_night(
+    44,
+    "eat oats, wait, spill rack, eat oats, wait, cling, spill cupboard, eat oats, wait, "
+      + "spill larder, hint, eat jam, hint, wait, rewind, hint",
+    [
+      "Your oldest bubbles whisper: eat oats.",
+      "The rye can't be beaten from here. REWIND to your last chance.",
+      "You knock the night back 2 turns, to 01:40.",
+      "Your oldest bubbles whisper: eat oats.",
+    ],
+    "aaa6b025362652bf",
+  )
+}
+
+test "an undo puts the salt back in its tin" with scenarios {
+  check_night(
+    481,
+    "eat oats, wait, spill rack, eat flour, eat oats, wait, wait, smear, cling, spill "
+      + "drainer, eat jam, wait 2, map, undo, sniff dabs, map, wait 2",
+    ["You knock the night back 2 turns, to 01:50."],
+    "ae407e185a3884c2",
+  )
+}
+
+test "a win counts the turns taken back from a dead heat" with scenarios {
+  check_night(
+    26,
+    "eat oats, wait, spill rack, eat oats, wait, spill cupboard, eat crumbs, wait, spill "
+      + "larder, wait, eat oats, smear, eat dust, spill counter, eat jam, eat flour, wait 9, "
+      + "spill chair, spill bowl, undo, spill bowl, rewind, smear, spill chair, spill bowl, "
+      + "undo",
+    [
+      "Your last chance was at 03:10, and your move was: wait.",
+      "You knock the night back 1 turn, to 03:40.",
+      "Your last chance was at 03:10, and your move was: wait.",
+      "You knock the night back 4 turns, to 03:10.",
+      "You took back 5 turns.",
+    ],
+    "d8451349914977bc",
+  )
+}
+
+test "a win with no turns taken back has no count, and ends the program" with scenarios {
+  check_night(
+    26,
+    "eat oats, wait, spill rack, eat oats, wait, spill cupboard, eat crumbs, wait, spill "
+      + "larder, wait, eat oats, smear, eat dust, spill counter, eat jam, eat flour, wait 3, "
+      + "smear, spill chair, spill bowl, undo",
+    [],
+    "66c668521b4c9e09",
+  )
+}
+
+test "you can quit after a dead heat" with scenarios {
+  check_night(
+    26,
+    "eat oats, wait, spill rack, eat oats, wait, spill cupboard, eat crumbs, wait, spill "
+      + "larder, wait, eat oats, smear, eat dust, spill counter, eat jam, eat flour, wait 9, "
+      + "spill chair, spill bowl, quit",
+    ["Your last chance was at 03:10, and your move was: wait."],
+    "e9869cbac93e07b7",
+  )
 }
