@@ -23,8 +23,8 @@ pub type Session {
   seed: u64,
   kitchen: Kitchen,
   race: Race,
-  moves: List<Move>,  // Every move that you've made, and haven't taken back.
-  stops: List<Turn>,  // Midnight, and the turn on which each line of those moves ended.
+  moves: List<Move>,        // Every move that you've made, and haven't taken back.
+  line_starts: List<Turn>,  // For each move, the turn on which you typed its line.
   your_history: List<Dough>,
   ryes_history: List<Dough>,
   plan: List<Move>,  // The rest of a known win, or empty if you've strayed from it.
@@ -34,6 +34,7 @@ pub type Session {
 }
   // The race is just what your moves have made of it since midnight, a turn at a time.
   claim replay(Race.start(), @kitchen, @moves) == @race and @moves.size == @race.turn
+  claim @line_starts.size == @moves.size and every turn, start in @line_starts { start <= turn }
 
   // The kitchen stays the one that the seed dealt.
   claim every method { @kitchen == old @kitchen and @seed == old @seed }
@@ -70,16 +71,20 @@ pub fn Session.new(seed: u64, kitchen: Kitchen, plan: [Move]) -> Session {
   claim result.seed == seed and result.kitchen == kitchen and result.plan == plan
   claim result.race == Race.start() and not result.has_quit and result.taken_back == 0
 
+  Session { ..at_midnight(seed, kitchen), plan }
+}
+
+fn at_midnight(seed: u64, kitchen: Kitchen) -> Session {
   race = Race.start()
   Session {
     seed,
     kitchen,
     race,
     moves: [],
-    stops: [0],
+    line_starts: [],
     your_history: [race.you.dough],
     ryes_history: [race.rye.dough],
-    plan,
+    plan: [],
     heckler: Heckler.new(seed),
     taken_back: 0,
     has_quit: false,
@@ -151,13 +156,13 @@ spec fn Session.ends_with_strokes(self, lines: [Text]) -> Bool {
 
 spec fn Session.has_obeyed(self, before: Session, command: Command) -> Bool {
   if @has_quit != (before.has_quit or command == :quit) { return false }
-  is_unchanged = @race == before.race and @moves == before.moves and @stops == before.stops
+  is_unchanged =
+    @race == before.race and @moves == before.moves and @line_starts == before.line_starts
   match command {
     :play(move) => @has_attempted(before, move)
     :wait_for(count) => @has_waited(before, count)
     :spill_somewhere => @has_spilled_or_asked(before)
-    :undo_line =>
-      @is_back_at(before, before.stops.last_where(stop => stop < before.race.turn) else 0)
+    :undo_line => @is_back_at(before, before.line_starts.last() else 0)
     :undo_turns(count) => @is_back_at(before, max(before.race.turn - count, 0))
     :restart => @is_back_at(before, 0)
     :rewind => @is_back_at(before, last_chance(@kitchen, before.moves))
@@ -169,7 +174,7 @@ spec fn Session.has_obeyed(self, before: Session, command: Command) -> Bool {
 spec fn Session.has_attempted(self, before: Session, move: Move) -> Bool {
   if not before.race.allows(@kitchen, before.race.you, move) { return identical(self, before) }
   @moves == before.moves + [move]
-    and @stops == before.stops + [@race.turn]
+    and @line_starts == before.line_starts + [before.race.turn]
     and is_turn(before.race, @kitchen, move, @race)
 }
 
@@ -187,9 +192,11 @@ spec fn Session.has_waited(self, before: Session, count: Int) -> Bool {
   was_rising = before.race.you.dough.food > 0
   is_rise_over = was_rising and @race.you.dough.food == 0
   (waited == count or (1 <= waited < count and (not @is_racing() or is_rise_over)))
-    and @stops == before.stops + [@race.turn]
+    and before.line_starts.is_prefix_of(@line_starts)
     and every at in before.moves.size..@moves.size {
-      @moves[at] == :wait and (@your_history[at].food > 0) == was_rising
+      @moves[at] == :wait
+        and @line_starts[at] == before.race.turn
+        and (@your_history[at].food > 0) == was_rising
     }
 }
 
@@ -198,7 +205,7 @@ spec fn Session.is_back_at(self, before: Session, turn: Int) -> Bool {
   if turn == before.race.turn { return identical(self, before) }
   0 <= turn < before.race.turn
     and @moves == before.moves[..turn]
-    and @stops == before.stops.filter(stop => stop < turn) + [@race.turn]
+    and @line_starts == before.line_starts[..turn]
 }
 
 // A line that fits is left alone, so that columns keep their spacing.
@@ -221,7 +228,7 @@ fn Session.obey(edit self, command: Command) -> List<Text> {
     :map => senses.map(@race, @kitchen)
     :hint => [@hint()]
     :help => prose.help
-    :undo_line => @undo_to(@stops.last_where(stop => stop < @race.turn) else 0)
+    :undo_line => @undo_to(@line_starts.last() else 0)
     :undo_turns(count) => @undo_to(max(@race.turn - count, 0))
     :restart => @undo_to(0)
     :rewind => @rewind()
@@ -237,7 +244,7 @@ fn Session.attempt(edit self, move: Move) -> List<Text> {
     return [prose.objection(refusal, @race, @kitchen)]
   }
 
-  happened = @play(move)
+  happened = @play(move, @race.turn)
   @tell(happened)
 }
 
@@ -254,31 +261,37 @@ fn Session.wait_for(edit self, count: TurnCount) -> List<Text> {
   claim @has_waited(old self, count)
 
   was_rising = @race.you.dough.phase() == :rising
+  line_start = @race.turn
   var happened = List<Event>()
   for waited in 0..count {
     invariant @moves.size == (old @moves).size + waited and (old @moves).is_prefix_of(@moves)
+    invariant (@race.you.dough.food > 0) == was_rising
+    invariant every at in (old @moves).size..@moves.size {
+      (@your_history[at].food > 0) == was_rising
+    }
 
-    happened.append(@play(:wait))
+    happened.append(@play(:wait, line_start))
     if not @is_racing() or (was_rising and @race.you.dough.phase() != :rising) { break }
   }
 
   @tell(happened)
 }
 
-fn Session.play(edit self, move: Move) -> List<Event> {
+fn Session.play(edit self, move: Move, line_start: Turn) -> List<Event> {
+  require line_start <= @race.turn
+
   next = play_turn(@race, @kitchen, move)
   happened = events(@race, next, @kitchen, move)
   @your_history.push(next.you.dough)
   @ryes_history.push(next.rye.dough)
   @race = next
   @moves.push(move)
+  @line_starts.push(line_start)
   if @plan.first() == move { _ = @plan.remove(0) } else { @plan.clear() }
   happened
 }
 
-// Ends a line that spent time.
 fn Session.tell(edit self, happened: [Event]) -> List<Text> {
-  @stops.push(@race.turn)
   story = if happened.is_empty() {
     "You wait. Bubbles tick."
   } else {
@@ -319,10 +332,13 @@ fn Session.knock_back(edit self, turn: Turn) -> List<Text> {
   require turn < @race.turn
   claim @is_back_at(old self, turn) and @has_quit == old @has_quit
 
-  var earlier = Session.new(@seed, @kitchen, []), happened = List<Event>()
-  for move in @moves[..turn] {
-    happened.append(earlier.play(move))
-    if earlier.race.turn == turn or @stops.has(earlier.race.turn) {
+  var earlier = at_midnight(@seed, @kitchen), happened = List<Event>()
+  for at in 0..turn {
+    invariant earlier.moves == @moves[..at] and earlier.line_starts == @line_starts[..at]
+    invariant earlier.seed == @seed and earlier.kitchen == @kitchen and earlier.plan.is_empty()
+
+    happened.append(earlier.play(@moves[at], @line_starts[at]))
+    if at + 1 == turn or @line_starts[at + 1] == at + 1 {
       _ = earlier.tell(happened)
       happened.clear()
     }
