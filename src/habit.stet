@@ -9,11 +9,11 @@ import ./race { Move, Race, Starter }
 const spill_effort = 2
 const max_edge_effort = spill_effort + 2 * max_height
 
+type Effort = Int where 0 <= it <= max_edge_effort
+
 pub data Route { edges: List<Edge>, effort: Int }
 
-fn effort(race: Race, kitchen: Kitchen, edge: Edge, head_start: Amount) -> Int {
-  claim 0 <= result <= max_edge_effort
-
+fn effort(race: Race, kitchen: Kitchen, edge: Edge, head_start: Amount) -> Effort {
   rise = max(edge.rim - head_start, 0)
   if race.is_covered(kitchen, edge.from, :salt) { return spill_effort + 2 * rise }
 
@@ -30,24 +30,39 @@ pub fn route(race: Race, kitchen: Kitchen, starter: Starter) -> Route? {
   claim never panics
   claim terminates
 
+  easiest_route(kitchen, efforts(race, kitchen, starter), starter.place)
+}
+
+// The effort of each of the kitchen's edges, or none for one that's behind the starter.
+fn efforts(race: Race, kitchen: Kitchen, starter: Starter) -> List<Effort?> {
+  kitchen.edges.map(edge => {
+    if edge.from.stage < starter.place.stage { return none }
+    head_start = if edge.from == starter.place { starter.dough.peak_height() } else { 0 }
+    effort(race, kitchen, edge, head_start)
+  })
+}
+
+// This never sees the race, so the same efforts always give the same route.
+fn easiest_route(kitchen: Kitchen, efforts: [Effort?], from: Place) -> Route? {
+  require efforts.size == kitchen.edges.size
+
   // Edges only lead to later stages, so one pass back from the bowl settles every place.
   var best: List<Route?> = List.filled(Place.all.size, none)
   best[Int(Place.bowl)] = Route { edges: [], effort: 0 }
   for place in reverse Place.all {
     invariant are_bounded(best)
 
-    if place.stage < starter.place.stage { break }
-    head_start = if place == starter.place { starter.dough.peak_height() } else { 0 }
-    for edge in kitchen.edges {
+    for at, edge in kitchen.edges {
       if edge.from != place { continue }
+      effort_here = efforts[at] else continue
       onward = best[Int(edge.to)] else continue
-      total = effort(race, kitchen, edge, head_start) + onward.effort
+      total = effort_here + onward.effort
       if best[Int(place)] is some(known) and known.effort <= total { continue }
       best[Int(place)] = Route { edges: [edge] + onward.edges, effort: total }
     }
   }
 
-  best[Int(starter.place)]
+  best[Int(from)]
 }
 
 // A way has at most one edge for each stage that's left, so nothing about it can overflow.
@@ -101,11 +116,7 @@ pub fn habitual_move(race: Race, kitchen: Kitchen, starter: Starter) -> Move {
   claim terminates
   claim race.allows(kitchen, starter, result)
 
-  for move in wishes(race, kitchen, starter) {
-    if race.allows(kitchen, starter, move) { return move }
-  }
-
-  :wait
+  wishes(race, kitchen, starter).first_where(move => race.allows(kitchen, starter, move)) else :wait
 }
 
 // Plays one turn of the game. The rye chooses its move without seeing yours.
@@ -132,4 +143,65 @@ pub spec fn replay(start: Race, kitchen: Kitchen, moves: [Move]) -> Race? {
   race = try replay(start, kitchen, moves[..moves.size - 1])
   if race.ending() is not none or not race.allows(kitchen, race.you, last) { return none }
   play_turn(race, kitchen, last)
+}
+
+// Whether two races are the same in all that the rye takes notice of.
+pub spec fn look_alike(a: Race, b: Race, kitchen: Kitchen) -> Bool {
+  a.turn == b.turn
+    and a.rye.place == b.rye.place
+    and a.rye.dough == b.rye.dough
+    and a.rye.grip == b.rye.grip
+    and (every tin in kitchen.tins { a.is_smeared(tin) == b.is_smeared(tin) })
+    and (every place: Place {
+      a.is_covered(kitchen, place, :salt) == b.is_covered(kitchen, place, :salt)
+    })
+    and every place: Place, food: Food {
+      if place.stage >= a.rye.place.stage {
+        a.has_food(kitchen, place, food) == b.has_food(kitchen, place, food)
+      }
+    }
+}
+
+proof fn efforts_agree(a: Race, b: Race, kitchen: Kitchen, edge: Edge, head_start: Amount) {
+  require look_alike(a, b, kitchen), edge.from.stage >= a.rye.place.stage
+  claim effort(a, kitchen, edge, head_start) == effort(b, kitchen, edge, head_start)
+}
+
+proof fn routes_agree(a: Race, b: Race, kitchen: Kitchen) {
+  require look_alike(a, b, kitchen)
+  claim route(a, kitchen, a.rye) == route(b, kitchen, b.rye)
+
+  prove every edge: Edge, head_start: Amount {
+    if edge.from.stage >= a.rye.place.stage {
+      effort(a, kitchen, edge, head_start) == effort(b, kitchen, edge, head_start)
+    }
+  } by {
+    efforts_agree(a, b, kitchen, edge, head_start)
+  }
+
+  prove efforts(a, kitchen, a.rye) == efforts(b, kitchen, b.rye)
+}
+
+proof fn wishes_agree(a: Race, b: Race, kitchen: Kitchen) {
+  require look_alike(a, b, kitchen)
+  claim every move: Move {
+    a.allows(kitchen, a.rye, move) == b.allows(kitchen, b.rye, move)
+  }
+
+  claim wishes(a, kitchen, a.rye) == wishes(b, kitchen, b.rye)
+
+  routes_agree(a, b, kitchen)
+  prove every move: Move {
+    a.allows(kitchen, a.rye, move) == b.allows(kitchen, b.rye, move)
+  }
+
+  prove Food.all.filter(food => a.allows(kitchen, a.rye, :eat(food)))
+    == Food.all.filter(food => b.allows(kitchen, b.rye, :eat(food)))
+}
+
+pub proof fn habits_agree(a: Race, b: Race, kitchen: Kitchen) {
+  require look_alike(a, b, kitchen)
+  claim habitual_move(a, kitchen, a.rye) == habitual_move(b, kitchen, b.rye)
+
+  wishes_agree(a, b, kitchen)
 }

@@ -22,6 +22,11 @@ pub spec fn is_win(race: Race, kitchen: Kitchen, moves: [Move]) -> Bool {
     and is_win(play_turn(race, kitchen, first), kitchen, moves[1..])
 }
 
+// Whether no list of moves at all wins from here.
+pub spec fn is_lost(race: Race, kitchen: Kitchen) -> Bool {
+  every moves: List<Move> { not is_win(race, kitchen, moves) }
+}
+
 proof fn a_replay_keeps_a_win(start: Race, kitchen: Kitchen, moves: [Move], rest: [Move]) {
   claim if replay(start, kitchen, moves) is some(race) and is_win(race, kitchen, rest) {
     is_win(start, kitchen, moves + rest)
@@ -50,6 +55,8 @@ pub fn wins(start: Race, kitchen: Kitchen, moves: [Move]) -> Bool {
 }
 
 pub fn your_moves(race: Race, kitchen: Kitchen) -> List<Move> {
+  claim every move: Move { result.has(move) == race.allows(kitchen, race.you, move) }
+
   spills = kitchen.edges_from(race.you.place).map(edge => Move.spill(edge.to))
   meals = Food.all.map(food => Move.eat(food))
   (spills + [:wait, :cling] + meals + [:smear]).filter(move => race.allows(kitchen, race.you, move))

@@ -10,9 +10,9 @@ import ./news { Event, events }
 import ./night { Turn, clock, turns }
 import ./prose
 import ./race { Ending, Move, Race }
-import ./search { is_win }
+import ./search { is_lost, is_win }
 import ./senses
-import ./solver { last_chance, solve }
+import ./solver { is_last_chance, last_chance, solve }
 import ./status { edge_list, food_list, status }
 
 const line_width = 79
@@ -130,6 +130,11 @@ pub fn Session.answer(edit self, line: Str) -> List<Text> {
     result == @report([if @plan.first() is some(move) { whisper(move) } else { no_hint }])
   }
 
+  // A hint gives up just when no win exists.
+  claim if @is_racing() and parse(line) returns :hint {
+    @plan.is_empty() == is_lost(@race, @kitchen)
+  }
+
   command = parse(line) catch confusion { return @report([@puzzlement(confusion)]) }
   if not @is_racing() and not works_after_the_race(command) { return @report([too_late]) }
   paragraphs = @obey(command)
@@ -165,7 +170,8 @@ spec fn Session.has_obeyed(self, before: Session, command: Command) -> Bool {
     :undo_line => @is_back_at(before, before.line_starts.last() else 0)
     :undo_turns(count) => @is_back_at(before, max(before.race.turn - count, 0))
     :restart => @is_back_at(before, 0)
-    :rewind => @is_back_at(before, last_chance(@kitchen, before.moves))
+    :rewind =>
+      is_last_chance(@kitchen, before.moves, @race.turn) and @is_back_at(before, @race.turn)
     :eat_something | :sniff(_) | :look | :listen | :map | :hint | :help | :quit => is_unchanged
   }
 }
@@ -351,6 +357,7 @@ fn Session.knock_back(edit self, turn: Turn) -> List<Text> {
 
 fn Session.hint(edit self) -> Text {
   claim if @plan.first() is some(move) { result == whisper(move) } else { result == no_hint }
+  claim if @is_racing() { @plan.is_empty() == is_lost(@race, @kitchen) }
 
   if @plan.is_empty() { @plan = solve(@race, @kitchen) else [] }
   move = @plan.first() else return no_hint
