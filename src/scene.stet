@@ -38,12 +38,7 @@ fn eaten_from(starter: Starter, stage: Int) -> u64 {
   }
 
   var bits = u64(0)
-  for at, snack in starter.eaten {
-    invariant every other: Snack {
-      has_bit(bits, bit_of(other))
-        == (other.place.stage >= stage and starter.eaten[..at].has(other))
-    }
-
+  for snack in starter.eaten {
     proof set_bit_if(bits, bit_of(snack), snack.place.stage >= stage)
     bits |= if snack.place.stage >= stage { u64(1) <<% bit_of(snack) } else { 0 }
   }
@@ -139,7 +134,6 @@ pub proof fn the_scene_decides_a_loss(race: Race, kitchen: Kitchen) {
       is_lost(other, kitchen)
     }
   } by {
-    one_scene_is_alike(other, race, kitchen)
     losses_agree(other, race, kitchen)
   }
 }

@@ -272,6 +272,8 @@ fn Session.wait_for(edit self, count: TurnCount) -> List<Text> {
   for waited in 0..count {
     invariant @moves.size == (old @moves).size + waited and (old @moves).is_prefix_of(@moves)
     invariant (@race.you.dough.food > 0) == was_rising
+
+    // Your rise didn't end on any turn that you've waited through.
     invariant every at in (old @moves).size..@moves.size {
       (@your_history[at].food > 0) == was_rising
     }

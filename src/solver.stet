@@ -116,7 +116,7 @@ pub fn last_chance(kitchen: Kitchen, moves: [Move]) -> Turn {
   // Going backward, each search can skip all that the ones before it have ruled out.
   var solver = Solver {}
   for turn in reverse 1..races.size {
-    invariant solver.is_sound(kitchen)
+    // No later turn has a win.
     invariant every later in turn..races.size { is_lost(races[later], kitchen) }
 
     if solver.explore(races[turn], kitchen) is not none { return turn }

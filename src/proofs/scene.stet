@@ -36,16 +36,6 @@ proof fn tins_agree(a: Race, b: Race, kitchen: Kitchen) {
   }
 
   prove every tin in kitchen.tins { is_lit(a, tin.place, 0) == is_lit(b, tin.place, 0) }
-  prove every tin in kitchen.tins { is_lit(a, tin.place, 20) == is_lit(b, tin.place, 20) }
-}
-
-proof fn food_agrees(a: Race, b: Race, kitchen: Kitchen) {
-  require have_same_food(a, b)
-  claim every place: Place, food: Food {
-    if place.stage >= rear(a) {
-      a.has_food(kitchen, place, food) == b.has_food(kitchen, place, food)
-    }
-  }
 }
 
 proof fn ryes_agree(a: Race, b: Race, kitchen: Kitchen) {
@@ -53,7 +43,6 @@ proof fn ryes_agree(a: Race, b: Race, kitchen: Kitchen) {
   claim habitual_move(a, kitchen, a.rye) == habitual_move(b, kitchen, b.rye)
 
   tins_agree(a, b, kitchen)
-  food_agrees(a, b, kitchen)
   habits_agree(a, b, kitchen)
 }
 
@@ -78,14 +67,6 @@ proof fn fuses_burn(
     == (is_new or is_lit(race, place, had))
 }
 
-proof fn moves_agree(a: Race, b: Race, kitchen: Kitchen, yours: Move) {
-  require are_alike(a, b, kitchen), is_no_better(a.you, b.you)
-  claim a.ending() == b.ending()
-  claim if a.allows(kitchen, a.you, yours) { b.allows(kitchen, b.you, yours) }
-
-  food_agrees(a, b, kitchen)
-}
-
 proof fn turns_agree(a: Race, b: Race, kitchen: Kitchen, yours: Move, ryes: Move) {
   require are_alike(a, b, kitchen), is_no_better(a.you, b.you)
   require a.ending() is none, a.allows(kitchen, a.you, yours), a.allows(kitchen, a.rye, ryes)
@@ -96,6 +77,8 @@ proof fn turns_agree(a: Race, b: Race, kitchen: Kitchen, yours: Move, ryes: Move
   claim are_alike(next_a, next_b, kitchen) and is_no_better(next_a.you, next_b.you)
 
   tins_agree(a, b, kitchen)
+
+  // Nobody goes back, so food that you had both passed never matters again.
   prove rear(a) <= rear(next_a) == rear(next_b)
   prove have_same_food(next_a, next_b)
   prove every place: Place, food: Amount {
@@ -107,7 +90,6 @@ proof fn turns_agree(a: Race, b: Race, kitchen: Kitchen, yours: Move, ryes: Move
     fuses_burn(b, kitchen, yours, ryes, place, food)
   }
 
-  prove have_same_fuses(next_a, next_b, kitchen)
   tins_agree(next_a, next_b, kitchen)
   prove every place: Place { a.pace(kitchen, place) == b.pace(kitchen, place) }
   prove every place: Place {
@@ -115,7 +97,6 @@ proof fn turns_agree(a: Race, b: Race, kitchen: Kitchen, yours: Move, ryes: Move
   }
 
   prove next_a.you.place == next_b.you.place and next_a.rye.place == next_b.rye.place
-  prove next_a.you.grip <= next_b.you.grip and next_a.rye.grip == next_b.rye.grip
   prove next_a.you.dough.height == next_b.you.dough.height
     and next_a.you.dough.food == next_b.you.dough.food
   prove next_a.you.dough == next_b.you.dough
@@ -129,7 +110,6 @@ proof fn wins_agree(a: Race, b: Race, kitchen: Kitchen, moves: [Move]) {
 
   if moves.first() is some(first) {
     ryes_agree(a, b, kitchen)
-    moves_agree(a, b, kitchen, first)
     turns_agree(a, b, kitchen, first, habitual_move(a, kitchen, a.rye))
     wins_agree(play_turn(a, kitchen, first), play_turn(b, kitchen, first), kitchen, moves[1..])
   }
