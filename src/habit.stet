@@ -52,6 +52,7 @@ fn easiest_route(kitchen: Kitchen, efforts: [Effort?], from: Place) -> Route? {
   for place in reverse Place.all {
     invariant are_bounded(best)
 
+    if place.stage < from.stage { break }
     for at, edge in kitchen.edges {
       if edge.from != place { continue }
       effort_here = efforts[at] else continue
