@@ -34,6 +34,16 @@ The last two lines are the night so far: fat where each of you was rising, and d
 `sniff`, `listen` (for where the warmth is going), `map`, `look`, `hint`, `help` and `quit` are free.
 The rye pays no attention to warmth, or to salt that hasn't fallen yet. You should.
 
+| Takes turns back | |
+|-|-|
+| `undo [N]` | Take back the last line that spent time, or N turns. A wait that's cut short counts as the shorter wait. |
+| `restart` | Take back every turn. |
+| `rewind` | Go back to your last chance: the latest turn from which the rye can still be beaten. |
+
+These work after a loss, a dead heat or dawn too, when the game names your last chance and the move
+that you made then. A win ends the program, and says how many turns you took back. `hint` finds a win
+whenever there is one.
+
 ## What's proved, and what isn't
 Proved, of every kitchen that's dealt:
 - It can be won from the first turn, after waiting out the first two turns, and after opening with
@@ -50,18 +60,23 @@ Proved, of every turn:
   from its peak, and never gains more than it eats. It clings at most twice in a place.
 - A dab's forecast counts down by one, whatever either starter does, and the dab is at its peak just
   when the count runs out. A new dab's count is from 3 to 6.
-- Playing a turn, replaying some moves and searching for a win always end, and never crash.
+- Playing a turn, replaying some moves and searching for a win always end, and never crash, given
+  stack for a search that's one call deep for each turn.
 
 Proved, of the night that you play:
-- There's one session, in the kitchen that was dealt, and its race is always just what your moves
-  have made of it, a turn at a time.
+- There's one session, in the kitchen that was dealt, and its race is always just what the moves
+  that stand have made of it, a turn at a time.
 - An allowed move takes one turn. `wait N` takes N, but stops as soon as your rise or the race ends.
-  A free command, a refused move and nonsense leave the race as it was.
+  A refused move, nonsense and any command that only tells you something leave the race as it was.
+- Only `undo`, `restart` and `rewind` take turns back, and just the ones that they should. Both
+  starters, food, dabs, tins and the strokes' history go back with them, and every turn is counted.
+- `rewind` goes to your exact last chance: some moves win from that turn, and none from any later one.
+- After a loss, a dead heat or dawn, only those three and `quit` change anything.
 - A bare `spill` tries the one edge that you'll be high enough for. With more or none, it takes no turn.
 - A sniff of a place, or of all dabs, has one line for each such dab, made from its owner, its place
   and its forecast. It says that there are none only if there are none.
-- A hinted move is always the first of a win, and if you follow hints from the first turn, they last
-  until you've won.
+- A hint gives up only when no list of moves wins. Otherwise its move is the first of a win, and if you
+  follow hints from there, they last until you've won.
 - Every report ends with the two strokes. The history that each is painted from says how that starter
   really was on every turn.
 
@@ -75,8 +90,14 @@ Where the proofs stop:
   a place is, how big each food is, which of 3 to 6 turns a new dab takes, and the rye's habits.
 
 Also only tested: a starter's own forecast, `look`, `listen`, `map`, the news, the rye's remarks, the
-shape of a drawn kitchen, that a seed whose 64 draws all fail gets kitchen 0, the exit codes, and
-whether a hint finds a win once you've strayed, even by an opening wait or `eat crumbs`.
+shape of a drawn kitchen, that a seed whose 64 draws all fail gets kitchen 0, and the exit codes.
+
+So are these parts of taking turns back:
+- That the rye's remarks go back too. Random nights are compared, word for word, with a game that was
+  only told the lines that stand.
+- The lines that close a race. They name the last chance that `rewind` goes to, or give the count.
+- Speed. Finding the last chance after a night of waiting usually takes about a tenth of a second, and
+  about one second in the hardest of the first 6,000 kitchens.
 
 That a seed keeps its kitchen is only tested, against a record of what 100 seeds deal and 1,000 draw.
-A change to the draw, the rules, the rye's habits or the search can give a seed another kitchen.
+A change to the draw, the rules, the rye's habits or the beam search can give a seed another kitchen.
