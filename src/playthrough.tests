@@ -1,4 +1,6 @@
-// Whole nights in drawn kitchens, judged only by what the player reads.
+// Whole nights in drawn kitchens, judged only by what the player reads. A night that's lost ends
+// with a search for the last chance, which is slow in a test's build, so each test has a longer
+// limit.
 import random
 import ./command { spelled }
 import ./draw { draw_kitchen }
@@ -23,6 +25,7 @@ fn new_session(edit rng: random.Rng) -> Session { Session.new(0, draw_kitchen(ed
 fn turn_of(report: [Text]) -> Int { (report[report.size - 1].char_count() - 6) / 2 }
 
 test "reports fit the screen, and each turn only adds to the strokes" (seed: u64) {
+  set_time_limit(120s)
   var rng = random.new(seed)
   var session = new_session(edit rng), previous = session.opening()
   while session.is_racing() {
@@ -38,6 +41,7 @@ test "reports fit the screen, and each turn only adds to the strokes" (seed: u64
 }
 
 test "the rye never makes the same remark twice in a night" (seed: u64) {
+  set_time_limit(120s)
   var rng = random.new(seed)
   var session = new_session(edit rng), heard = List<Text>()
   while session.is_racing() {
@@ -58,6 +62,7 @@ fn promised_peaks(report: [Text], owner: Str) -> List<Int?> {
 }
 
 test "a dab peaks on the turn that its first sniff promised, whatever happens next" (seed: u64) {
+  set_time_limit(120s)
   var rng = random.new(seed)
   var session = new_session(edit rng), promises = Map<(Text, Int), Int>()
   while session.is_racing() {
@@ -75,6 +80,7 @@ test "a dab peaks on the turn that its first sniff promised, whatever happens ne
 }
 
 test "sniffing a place gives just that place's share of a sniff of every dab" (seed: u64) {
+  set_time_limit(120s)
   var rng = random.new(seed)
   var session = new_session(edit rng)
   while session.is_racing() {
@@ -107,6 +113,7 @@ fn standing_at(lines: [Spent], turn: Int) -> List<Spent> {
 }
 
 test "after turns are taken back, it's as if only the lines that stand had been typed" (seed: u64) {
+  set_time_limit(120s)
   var rng = random.new(seed), standing = List<Spent>()
   kitchen = draw_kitchen(edit rng)
   var session = Session.new(seed, kitchen, []), twin = Session.new(seed, kitchen, [])
