@@ -1,11 +1,11 @@
 # Notes
 
 ## Open questions about the spec
-- **Once the race is over, what does a garbled command get?** A bad `undo N` is taken as an `undo`, and
-  is told the range. `rewind 3`, `restart now` and `quit now` aren't commands, so they get "The race
-  is over."
-- **Do small words count as "other words"?** Taken as yes, so that no turn goes back unasked:
-  `rewind a turn` is refused, and so is `undo a turn`. `undo 3 turns` is fine.
+- **What should a head start do in a kitchen that can't be won after it?** That's about one kitchen in
+  eight for `--head-start 3`, and one in three for 4, such as kitchen 17. The ticket doesn't say, and
+  rules 1, 8, 10 and 11 couldn't all hold. So there, and only there, you sleep for as long as still
+  leaves a win, and are told: "You oversleep by 2 turns. Any longer, and this kitchen couldn't be won."
+  Endings then give `--head-start 2`. Would you rather have it refused, or play the hopeless night?
 
 ## Rules that must always hold
 1. Every seeded kitchen can be won, and a seed always gives the same kitchen.
@@ -19,9 +19,11 @@
 8. My last chance is exact: the race can be won from that turn, and from no later turn of the night as
    it stands. A hint gives up only when no win exists, and following hints wins.
 9. No turn is taken back unless I ask.
+10. A seed deals the same kitchen with or without a head start.
+11. No command takes back a turn that I slept through, or counts one as taken back.
 
 ## Other rules that a player would notice
-The owner has settled these four:
+The owner has settled these six:
 - The first arrival ends the race. Two on the same turn are baked as one loaf, which isn't a win.
 - Every move, waiting included, ferments the rye and every dab, wherever they are. Thinking, looking,
   sniffing and a command that's refused take no turn.
@@ -29,10 +31,29 @@ The owner has settled these four:
   You can still play yourself into a lost position.
 - A starter's forecast, unlike a dab's, assumes that both starters only wait. So a sniff of the rye
   may not come true.
+- Once the race is over, a bad `undo N` is still told the range. `rewind 3`, `restart now` and
+  `quit now` aren't commands, so they get "The race is over."
+- Small words count as other words, so that no turn goes back unasked: `rewind a turn` is refused, and
+  so is `undo a turn`. `undo 3 turns` is fine.
+
+A head start:
+- `--head-start N` takes a whole number from 0 to 4, and 0 is the same as leaving it out. Anything else
+  is a bad option, and the message names `--head-start`.
+- You wait in your jar for the first N turns. The clock and the strokes count them, and dawn stays put.
+- The opening drops "Try EAT CRUMBS, or HELP.", says "You oversleep by 3 turns.", and gives the report
+  of `wait 3` in place of the midnight status.
+- The night then goes on word for word as if that wait had been your first line, but for which winning
+  move a hint picks, and the next two rules.
+- `undo` and `restart` go back no further than when you woke. There they say "The night has only just
+  begun."
+- Every ending, and `quit`, gives both `--seed` and `--head-start`.
+- There's always a win from when you wake, so your last chance is never earlier. With no `--seed`, the
+  kitchen is picked from those that can be won after the whole head start.
 
 Taking turns back:
 - `undo`, `restart` and `rewind` take no turn. `undo` takes back the last line that spent time and
-  still stands, `undo N` from 1 to 36 turns, or all if there are fewer, and `restart` every turn.
+  still stands, `undo N` from 1 to 36 turns, or all if you've played fewer, and `restart` every turn
+  that you've played.
 - A wait that's cut short counts as the shorter wait, for the rye's remark and for the next `undo`.
 - `rewind` goes back to your last chance, and does nothing if the race can still be won.
 - A loss, a dead heat or dawn names your last chance and the move that you made then. After that, only
