@@ -3,7 +3,7 @@
 import ./dough { Dough }
 import ./habit { habitual_move, play_turn, replay }
 import ./kitchen { Kitchen }
-import ./night { Turn, dawn }
+import ./night { HeadStart, Turn, dawn }
 import ./place { Place }
 import ./race { Grip, Move, Race }
 import ./scene { Scene, scene_of, the_scene_decides_a_loss, the_scene_decides_the_ryes_move }
@@ -123,6 +123,13 @@ pub fn last_chance(kitchen: Kitchen, moves: [Move]) -> Turn {
   }
 
   0
+}
+
+// As much of this head start as the rye can have, and still be beaten.
+pub fn fair_head_start(kitchen: Kitchen, asked: HeadStart) -> HeadStart {
+  claim is_last_chance(kitchen, List.filled(asked, Move.wait), result)
+
+  last_chance(kitchen, List.filled(asked, Move.wait))
 }
 
 // The race can be won from this turn, unless it's midnight, and from no later one.
