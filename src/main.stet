@@ -2,6 +2,7 @@
 import cli
 import io
 import ./deal { deal }
+import ./night { HeadStart }
 import ./session { Session }
 
 // A seed that's picked for you is kept short enough to remember.
@@ -9,10 +10,11 @@ const random_seeds = 100_000
 
 // First to Rise: race a rye starter to the mixing bowl. Type `help` once you're playing.
 data Options {
-  seed: u64?,  // play kitchen N, and not a random one
+  seed: u64?,                 // play kitchen N, and not a random one
+  head_start: HeadStart = 0,  // oversleep by N turns
 }
 
-Options is cli.Cli { seed as "--seed N" }
+Options is cli.Cli { seed as "--seed N", head_start as "--head-start N" }
 
 // The blank line that sets a report apart comes first, so that its strokes come last.
 fn print_report(lines: [Text]) {
@@ -20,7 +22,7 @@ fn print_report(lines: [Text]) {
   for line in lines { Console.print(line) }
 }
 
-fn play(seed: u64) {
+fn play(seed: u64, head_start: HeadStart) {
   // There's one session, and it's played in the kitchen that the seed deals.
   claim Session.new.calls.size == 1
   claim before Session.new(named, kitchen, plan) {
@@ -33,7 +35,7 @@ fn play(seed: u64) {
 
   dealt = deal(seed)
   var session = Session.new(seed, dealt.kitchen, dealt.solution), input = io.stdin()
-  print_report(session.opening())
+  print_report(session.begin(head_start))
   while not session.is_over() {
     line = input.read_line() else return
     print_report(session.answer(line.utf8_lossy()))
@@ -43,6 +45,6 @@ fn play(seed: u64) {
 fn main() -> u8 {
   options = cli.read<Options>("first-to-rise") catch e { return cli.report(e) }
   seed = options.seed else u64(Random.below(random_seeds))
-  play(seed) catch e { return io.report(2, "first-to-rise: {e}") }
+  play(seed, options.head_start) catch e { return io.report(2, "first-to-rise: {e}") }
   0
 }

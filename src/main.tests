@@ -103,6 +103,45 @@ test "a bad seed is refused" with scenarios {
   })
 }
 
+test "a bad head start is refused by name" with scenarios {
+  with_game(() => {
+    for count in ["5", "1.5", "-1", "rye", "18446744073709551616", ""] {
+      run = run_command("--seed 1 --head-start {count}")
+      expect run.exit_code == 2 and run.stdout == ""
+      expect run.stderr.lines()[0].contains("--head-start")
+    }
+  })
+}
+
+test "--help lists the head start" with scenarios {
+  with_game(() => {
+    expect run_command("--help").stdout.contains("--head-start N")
+  })
+}
+
+test "a head start opens with the report of that wait" with scenarios {
+  with_game(() => {
+    waited = run_command("--seed 2", input: "wait 2\n").stdout.split_text("\n\n").list()
+    slept = run_command("--seed 2 --head-start 2").stdout.split_text("\n\n").list()
+    expect slept.size == 4 and slept[..2] == waited[..2]
+    expect "{slept[2]} Try EAT CRUMBS, or HELP." == waited[2]
+    expect slept[3] == "You oversleep by 2 turns.\n{waited[4]}"
+  })
+}
+
+test "a head start that would leave no win is cut short, and says so" with scenarios {
+  with_game(() => {
+    // Kitchen 17 is lost after three waits.
+    input = "hint\nwait 36\nrewind\nundo\n"
+    told = run_command("--seed 17 --head-start {each(3, 4)}", input: input).stdout
+    excuse = " Any longer, and this kitchen couldn't be won."
+    expect told.lines().has("You oversleep by 2 turns.{excuse}")
+    expect told.contains("Your oldest bubbles whisper: ")
+    expect told.contains("Your last chance was at 00:20")
+    expect told.replace(excuse, "") == run_command("--seed 17 --head-start 2", input: input).stdout
+  })
+}
+
 // The rest are the owner's cases for taking turns back. Each lists the lines that begin in one of
 // these ways, and has a fingerprint of all that the owner expects it to print.
 const openings: List<Text> = [

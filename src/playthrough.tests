@@ -27,7 +27,7 @@ fn turn_of(report: [Text]) -> Int { (report[report.size - 1].char_count() - 6) /
 test "reports fit the screen, and each turn only adds to the strokes" (seed: u64) {
   set_time_limit(120s)
   var rng = random.new(seed)
-  var session = new_session(edit rng), previous = session.opening()
+  var session = new_session(edit rng), previous = session.begin()
   while session.is_racing() {
     report = session.answer(random_line(edit rng))
     expect report.all(line => line.char_count() < 80)

@@ -2,10 +2,12 @@
 import ./command { Confusion }
 import ./dough { max_height }
 import ./kitchen { Kitchen }
+import ./night { HeadStart, turns }
 import ./race { Ending, Race, Refusal }
 import ./status { edge_list, food_list }
 
-pub fn opening(seed: u64) -> List<Text> {
+pub fn opening(seed: u64, slept: HeadStart) -> List<Text> {
+  advice = if slept == 0 { " Try EAT CRUMBS, or HELP." } else { "" }
   [
     "FIRST TO RISE, kitchen {seed}",
     "",
@@ -14,9 +16,14 @@ pub fn opening(seed: u64) -> List<Text> {
       + "shelf is already out.",
     "",
     "You have no legs. EAT to swell, WAIT for your peak, and SPILL over an edge that's no higher "
-      + "than you are. Try EAT CRUMBS, or HELP.",
+      + "than you are.{advice}",
     "",
   ]
+}
+
+pub fn oversleeping(slept: HeadStart, asked: HeadStart) -> Text {
+  excuse = if slept < asked { " Any longer, and this kitchen couldn't be won." } else { "" }
+  "You oversleep by {turns(slept)}.{excuse}"
 }
 
 pub const help: List<Text> = [

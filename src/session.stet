@@ -7,12 +7,12 @@ import ./habit { is_turn, play_turn, replay }
 import ./heckler { Heckler }
 import ./kitchen { Kitchen }
 import ./news { Event, events }
-import ./night { Turn, clock, turns }
+import ./night { HeadStart, Turn, clock, turns }
 import ./prose
 import ./race { Ending, Move, Race }
 import ./search { is_lost, is_win }
 import ./senses
-import ./solver { is_last_chance, last_chance, solve }
+import ./solver { fair_head_start, is_last_chance, last_chance, solve }
 import ./status { edge_list, food_list, status }
 
 const line_width = 79
@@ -25,6 +25,7 @@ pub type Session {
   race: Race,
   moves: List<Move>,        // Every move that you've made, and haven't taken back.
   line_starts: List<Turn>,  // For each move, the turn on which you typed its line.
+  slept: HeadStart,         // The first moves, which you slept through and can't take back.
   your_history: List<Dough>,
   ryes_history: List<Dough>,
   plan: List<Move>,  // The rest of a known win, or empty if you've strayed from it.
@@ -82,6 +83,7 @@ fn at_midnight(seed: u64, kitchen: Kitchen) -> Session {
     race,
     moves: [],
     line_starts: [],
+    slept: 0,
     your_history: [race.you.dough],
     ryes_history: [race.rye.dough],
     plan: [],
@@ -100,10 +102,17 @@ fn works_after_the_race(command: Command) -> Bool {
   command is :undo_line | :undo_turns(_) | :restart | :rewind | :help | :quit
 }
 
-pub fn Session.opening(self) -> List<Text> {
+// Plays the rye's head start, if it has one, and returns the opening report.
+pub fn Session.begin(edit self, head_start: HeadStart = 0) -> List<Text> {
+  require @race.turn == 0
   claim @ends_with_strokes(result)
 
-  @report(prose.opening(@seed) + status(@race, @kitchen))
+  slept = fair_head_start(@kitchen, head_start)
+  opening = prose.opening(@seed, slept)
+  if slept == 0 { return @report(opening + status(@race, @kitchen)) }
+  waking = @wait_for(slept)
+  @slept = slept
+  @report(opening + [prose.oversleeping(slept, head_start)] + waking)
 }
 
 pub fn Session.answer(edit self, line: Str) -> List<Text> {
@@ -167,9 +176,9 @@ spec fn Session.has_obeyed(self, before: Session, command: Command) -> Bool {
     :play(move) => @has_attempted(before, move)
     :wait_for(count) => @has_waited(before, count)
     :spill_somewhere => @has_spilled_or_asked(before)
-    :undo_line => @is_back_at(before, before.line_starts.last() else 0)
-    :undo_turns(count) => @is_back_at(before, max(before.race.turn - count, 0))
-    :restart => @is_back_at(before, 0)
+    :undo_line => @is_back_at(before, max(before.line_starts.last() else 0, @slept))
+    :undo_turns(count) => @is_back_at(before, max(before.race.turn - count, @slept))
+    :restart => @is_back_at(before, @slept)
     :rewind =>
       is_last_chance(@kitchen, before.moves, @race.turn) and @is_back_at(before, @race.turn)
     :eat_something | :sniff(_) | :look | :listen | :map | :hint | :help | :quit => is_unchanged
@@ -325,10 +334,13 @@ fn Session.postscript(self, ending: Ending) -> List<Text> {
   ]
 }
 
+// Goes no further back than when you woke.
 fn Session.undo_to(edit self, turn: Turn) -> List<Text> {
-  if @race.turn == 0 { ["The night has only just begun."] } else { @knock_back(turn) }
+  if @race.turn == @slept { return ["The night has only just begun."] }
+  @knock_back(max(turn, @slept))
 }
 
+// You wake with a win still to be had, so your last chance is never in your sleep.
 fn Session.rewind(edit self) -> List<Text> {
   turn = last_chance(@kitchen, @moves)
   if turn == @race.turn { ["Nothing is lost yet."] } else { @knock_back(turn) }
@@ -368,4 +380,7 @@ fn Session.hint(edit self) -> Text {
 
 fn whisper(move: Move) -> Text { "Your oldest bubbles whisper: {spelled(move)}." }
 
-fn Session.replay_note(self) -> Text { "To play this kitchen again, use --seed {@seed}." }
+fn Session.replay_note(self) -> Text {
+  head_start = if @slept == 0 { "" } else { " --head-start {@slept}" }
+  "To play this kitchen again, use --seed {@seed}{head_start}."
+}

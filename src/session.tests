@@ -2,7 +2,7 @@ import ./fixtures { galley }
 
 // Types the lines in the small test kitchen, and returns the last report.
 fn report_after(lines: [Str]) -> List<Text> {
-  var session = Session.new(7, galley(), []), report = session.opening()
+  var session = Session.new(7, galley(), []), report = session.begin()
   for line in lines { report = session.answer(line) }
   report
 }
