@@ -142,16 +142,16 @@ test "a head start that would leave no win is cut short, and says so" with scena
   })
 }
 
-// The rest are the owner's cases for taking turns back. Each lists the lines that begin in one of
-// these ways, and has a fingerprint of all that the owner expects it to print.
+// The rest are the owner's cases. Each lists the lines that begin in one of these ways, and has
+// a fingerprint of all that the owner expects it to print.
 const openings: List<Text> = [
   "You knock", "The night has", "Nothing is lost", "You can undo", "The race is over",
-  "Your last chance", "You took back", "Your oldest", "The rye can't",
+  "Your last chance", "You took back", "Your oldest", "The rye can't", "You oversleep",
 ]
 
-fn check_night(seed: Int, typed: Str, told: [Str], fingerprint: Str) {
+fn check_night(options: Str, typed: Str, told: [Str], fingerprint: Str) {
   with_game(() => {
-    run = run_command("--seed {seed}", input: typed.replace(", ", "\n") + "\n")
+    run = run_command(options, input: typed.replace(", ", "\n") + "\n")
     expect run.exit_code == 0 and run.stderr == ""
     expect run.stdout.lines().filter(line => openings.any(opening => line.starts_with(opening)))
       == told
@@ -161,7 +161,7 @@ fn check_night(seed: Int, typed: Str, told: [Str], fingerprint: Str) {
 
 test "undo skips free and refused lines, and stops at midnight" with scenarios {
   check_night(
-    1,
+    "--seed 1",
     "eat oats, wait, spill rack, sniff me, spill bowl, undo, spill rack, undo 2, undo, undo",
     [
       "You knock the night back 1 turn, to 00:20.",
@@ -175,7 +175,7 @@ test "undo skips free and refused lines, and stops at midnight" with scenarios {
 
 test "undo N cuts a wait short, and a bad count is refused" with scenarios {
   check_night(
-    2,
+    "--seed 2",
     "restart, rewind, wait 5, undo 3, eat crumbs, undo, undo, wait 2, undo 0, undo 37, undo"
       + " 1.5, undo 36",
     [
@@ -195,7 +195,7 @@ test "undo N cuts a wait short, and a bad count is refused" with scenarios {
 
 test "a loss can be rewound, restarted or quit" with scenarios {
   check_night(
-    2,
+    "--seed 2",
     "wait 36, eat oats, hint, , rewind, rewind, wait 36, restart, quit, look",
     [
       "Your last chance was at 00:40, and your move was: wait.",
@@ -213,7 +213,7 @@ test "a loss can be rewound, restarted or quit" with scenarios {
 
 test "a hint gives up just after the last chance" with scenarios {
   check_night(
-    44,
+    "--seed 44",
     "eat oats, wait, spill rack, eat oats, wait, cling, spill cupboard, eat oats, wait, "
       + "spill larder, hint, eat jam, hint, wait, rewind, hint",
     [
@@ -228,7 +228,7 @@ test "a hint gives up just after the last chance" with scenarios {
 
 test "an undo puts the salt back in its tin" with scenarios {
   check_night(
-    481,
+    "--seed 481",
     "eat oats, wait, spill rack, eat flour, eat oats, wait, wait, smear, cling, spill "
       + "drainer, eat jam, wait 2, map, undo, sniff dabs, map, wait 2",
     ["You knock the night back 2 turns, to 01:50."],
@@ -238,7 +238,7 @@ test "an undo puts the salt back in its tin" with scenarios {
 
 test "a win counts the turns taken back from a dead heat" with scenarios {
   check_night(
-    26,
+    "--seed 26",
     "eat oats, wait, spill rack, eat oats, wait, spill cupboard, eat crumbs, wait, spill "
       + "larder, wait, eat oats, smear, eat dust, spill counter, eat jam, eat flour, wait 9, "
       + "spill chair, spill bowl, undo, spill bowl, rewind, smear, spill chair, spill bowl, "
@@ -256,7 +256,7 @@ test "a win counts the turns taken back from a dead heat" with scenarios {
 
 test "a win with no turns taken back has no count, and ends the program" with scenarios {
   check_night(
-    26,
+    "--seed 26",
     "eat oats, wait, spill rack, eat oats, wait, spill cupboard, eat crumbs, wait, spill "
       + "larder, wait, eat oats, smear, eat dust, spill counter, eat jam, eat flour, wait 3, "
       + "smear, spill chair, spill bowl, undo",
@@ -267,11 +267,77 @@ test "a win with no turns taken back has no count, and ends the program" with sc
 
 test "you can quit after a dead heat" with scenarios {
   check_night(
-    26,
+    "--seed 26",
     "eat oats, wait, spill rack, eat oats, wait, spill cupboard, eat crumbs, wait, spill "
       + "larder, wait, eat oats, smear, eat dust, spill counter, eat jam, eat flour, wait 9, "
       + "spill chair, spill bowl, quit",
     ["Your last chance was at 03:10, and your move was: wait."],
     "e9869cbac93e07b7",
+  )
+}
+
+test "you wake to the rye's head start, and quit gives both options" with scenarios {
+  check_night(
+    "--seed 1 --head-start 3",
+    "look, sniff, eat oats, quit",
+    ["You oversleep by 3 turns."],
+    "24502cbe44eb421c",
+  )
+}
+
+test "undo and restart stop at when you woke" with scenarios {
+  check_night(
+    "--seed 6 --head-start 1",
+    "undo, restart, undo 5, rewind, eat oats, wait, undo 36, undo",
+    [
+      "You oversleep by 1 turn.",
+      "The night has only just begun.",
+      "The night has only just begun.",
+      "The night has only just begun.",
+      "Nothing is lost yet.",
+      "You knock the night back 2 turns, to 00:10.",
+      "The night has only just begun.",
+    ],
+    "d66e2d593d2a1bf2",
+  )
+}
+
+test "a loss after a head start can be rewound, and then undone as far as waking" with scenarios {
+  check_night(
+    "--seed 3 --head-start 4",
+    "wait 36, look, rewind, undo, undo",
+    [
+      "You oversleep by 4 turns.",
+      "Your last chance was at 01:10, and your move was: wait.",
+      "The race is over. REWIND, UNDO, RESTART or QUIT.",
+      "You knock the night back 18 turns, to 01:10.",
+      "You knock the night back 3 turns, to 00:40.",
+      "The night has only just begun.",
+    ],
+    "1ccd295f2dd7a49b",
+  )
+}
+
+test "a win doesn't count the turns that you slept through" with scenarios {
+  check_night(
+    "--seed 2 --head-start 2",
+    "eat crumbs, wait, restart, eat crumbs, wait, eat oats, wait, spill rack, eat jam, "
+      + "wait, smear, spill sill, eat crumbs, eat flour, wait, wait, wait, wait, wait, wait, "
+      + "spill larder, eat oats, wait, wait, spill trolley, eat oats, wait, wait, spill bowl",
+    [
+      "You oversleep by 2 turns.",
+      "You knock the night back 2 turns, to 00:20.",
+      "You took back 2 turns.",
+    ],
+    "af588275d5bb67ed",
+  )
+}
+
+test "a head start of 0 is none" with scenarios {
+  check_night(
+    "--seed 5 --head-start 0",
+    "eat crumbs, undo, quit",
+    ["You knock the night back 1 turn, to 00:00."],
+    "1ae2513f4e130ed9",
   )
 }

@@ -365,7 +365,7 @@ fn Session.knock_back(edit self, turn: Turn) -> List<Text> {
   }
 
   count = @race.turn - turn
-  self = Session { ..earlier, taken_back: @taken_back + count, has_quit: @has_quit }
+  self = Session { ..earlier, slept: @slept, taken_back: @taken_back + count, has_quit: @has_quit }
   ["You knock the night back {turns(count)}, to {clock(turn)}."] + status(@race, @kitchen)
 }
 
