@@ -4,6 +4,7 @@
 import random
 import ./command { spelled }
 import ./draw { draw_kitchen }
+import ./fixtures { galley }
 import ./kitchen { Food }
 import ./place { Place }
 import ./session { Session }
@@ -140,5 +141,47 @@ test "after turns are taken back, it's as if only the lines that stand had been 
     twin = Session.new(seed, kitchen, [])
     for spent in standing { _ = twin.answer(spent.line) }
     expect session.answer(line)[1..] == twin.answer("look")
+  }
+}
+
+test "a head start is like a first wait that can't be taken back" (seed: u64) {
+  set_time_limit(120s)
+  var rng = random.new(seed)
+
+  // Searches are quick in the small kitchen. With these edges, it has four turns to spare.
+  var kitchen = galley()
+  for edit edge in kitchen.edges {
+    if edge.from is :cupboard | :sill { edge.rim = 12 }
+  }
+
+  slept = rng.between(1, 4)
+  var session = Session.new(seed, kitchen, []), twin = Session.new(seed, kitchen, [])
+  var report = twin.answer("wait {slept}")
+  expect session.begin(slept).last_items(report.size) == report
+  for _ in 0..100 {
+    if session.is_over() { break }
+    played = turn_of(report) - slept
+    count = rng.between(1, 6)
+    (line, twins_line) = match rng.below(30) {
+      0 => ("restart", "undo {played}")
+      1 => ("undo {count}", "undo {min(count, played)}")
+      2 => ("undo", "undo")
+      3 => ("rewind", "rewind")
+      4 => ("wait {count}", "wait {count}")
+      else => {
+        same = random_line(edit rng)
+        (same, same)
+      }
+    }
+
+    expected = if played == 0 and twins_line.starts_with("undo") {
+      ["The night has only just begun."] + report.last_items(2)
+    } else {
+      twin.answer(twins_line)
+        .map(told => told.replace("--seed {seed}.", "--seed {seed} --head-start {slept}."))
+    }
+
+    report = session.answer(line)
+    expect report == expected and turn_of(report) >= slept
   }
 }
