@@ -11,7 +11,7 @@ import ./search { ending_if_copied, find_win, habit_wins, is_win, wins }
 const draws_per_seed = 64
 
 // A win has to survive this many wasted turns, so that it doesn't take perfect play.
-const turns_to_spare = 2
+pub const turns_to_spare = 2
 
 pub type Deal { pub readonly kitchen: Kitchen, pub readonly solution: List<Move> }
   // No kitchen is dealt without the moves that beat the rye in it.

@@ -1,9 +1,10 @@
 // Reads the player's lines, and prints a report for each.
 import cli
 import io
-import ./deal { deal }
+import ./deal { deal, turns_to_spare }
 import ./night { HeadStart }
 import ./session { Session }
+import ./solver { fair_head_start }
 
 // A seed that's picked for you is kept short enough to remember.
 const random_seeds = 100_000
@@ -42,9 +43,19 @@ fn play(seed: u64, head_start: HeadStart) {
   }
 }
 
+// Picks a kitchen that can be won after the whole head start, as two in three can after the
+// longest.
+fn pick_seed(head_start: HeadStart) -> u64 {
+  loop {
+    seed = u64(Random.below(random_seeds))
+    if head_start <= turns_to_spare { return seed }
+    if fair_head_start(deal(seed).kitchen, head_start) == head_start { return seed }
+  }
+}
+
 fn main() -> u8 {
   options = cli.read<Options>("first-to-rise") catch e { return cli.report(e) }
-  seed = options.seed else u64(Random.below(random_seeds))
+  seed = options.seed else pick_seed(options.head_start)
   play(seed, options.head_start) catch e { return io.report(2, "first-to-rise: {e}") }
   0
 }

@@ -142,6 +142,16 @@ test "a head start that would leave no win is cut short, and says so" with scena
   })
 }
 
+test "with a head start and no seed, it names a kitchen that plays the same again" with scenarios {
+  set_time_limit(120s)
+  with_game(() => {
+    unseeded = run_command("--head-start 4", input: "quit\n")
+    seed = unseeded.stdout.lines()[1].trim_prefix("FIRST TO RISE, kitchen ")
+    expect unseeded.stdout.lines().has("--seed {seed} --head-start 4.")
+    expect run_command("--seed {seed} --head-start 4", input: "quit\n") == unseeded
+  })
+}
+
 // The rest are the owner's cases. Each lists the lines that begin in one of these ways, and has
 // a fingerprint of all that the owner expects it to print.
 const openings: List<Text> = [

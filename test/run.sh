@@ -8,6 +8,12 @@ printf 'eat crumbs\nmap\nwait 36\nwait 36\n' > moves
 cmp first second
 grep -q 'THE RYE WINS' first
 
+# A kitchen that's picked for you allows the whole head start, though one seed in three doesn't.
+for _ in $(seq 25); do
+  "$PROGRAM" --head-start 4 < /dev/null > opening
+  grep -qxF 'You oversleep by 4 turns.' opening
+done
+
 # A huge line and one that isn't UTF-8 are just nonsense, and the game goes on.
 { head -c 10000000 /dev/zero | tr '\0' 'x'; printf '\n\377\376\neat crumbs\n'; } > noise
 "$PROGRAM" --seed 1 < noise > answers
