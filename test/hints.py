@@ -13,8 +13,8 @@ def read_report(game):
     return lines[1:]
 
 
-def start(seed):
-    command = [os.environ["PROGRAM"], "--seed", str(seed)]
+def start(seed, head_start=0):
+    command = [os.environ["PROGRAM"], "--seed", str(seed), "--head-start", str(head_start)]
     pipe = subprocess.PIPE
     game = subprocess.Popen(command, stdin=pipe, stdout=pipe, encoding="utf-8")
     read_report(game)
@@ -31,8 +31,8 @@ def hint(game):
     return say(game, "hint")[0].partition("whisper: ")[2]
 
 
-def hints_win(seed, opening):
-    with start(seed) as game:
+def hints_win(seed, opening, head_start=0):
+    with start(seed, head_start) as game:
         for line in opening.split(", "):
             say(game, line)
         for _ in range(36):
@@ -66,3 +66,7 @@ for seed in [*range(5), 31, 34, 134]:
 
 # The beam search finds no win here, so these hints come from trying every move.
 hints_win(51, "eat oats, wait, spill rack, eat oats")
+
+# There's a win from waking, even in kitchens such as 5 and 17, which are lost after four waits.
+for seed in [*range(20), 2**64 - 1]:
+    hints_win(seed, "wait 3, restart", head_start=4)
