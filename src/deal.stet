@@ -3,9 +3,10 @@ import random
 import ./draw { draw_kitchen }
 import ./habit { play_turn }
 import ./kitchen { Kitchen }
-import ./night { Turn, dawn }
+import ./night { HeadStart, Turn, dawn }
 import ./race { Ending, Move, Race }
-import ./search { ending_if_copied, find_win, habit_wins, is_win, wins }
+import ./search { ending_if_copied, find_win, habit_wins, is_lost, is_win, wins }
+import ./solver { can_win_after, fair_head_start }
 
 // About one drawn kitchen in three makes a good race, so it's very rare for all of these to fail.
 const draws_per_seed = 64
@@ -24,6 +25,43 @@ pub type Deal { pub readonly kitchen: Kitchen, pub readonly solution: List<Move>
   // The rye wins if you only wait, and copying its habits doesn't beat it.
   claim ending_if_idle(Race.start(), @kitchen) == :lost
   claim ending_if_copied(Race.start(), @kitchen) != :won
+
+pub proof fn no_head_start_is_cut_below_two_turns(dealt: Deal, asked: HeadStart) {
+  claim if fair_head_start(dealt.kitchen, asked) returns slept { slept >= min(asked, 2) }
+
+  spec kitchen = dealt.kitchen
+  spec after_one = play_turn(Race.start(), kitchen, :wait)
+  spec after_two = play_turn(after_one, kitchen, :wait)
+  prove has_win_from(after_two, kitchen, [])
+  prove not is_lost(after_two, kitchen)
+  waiting_saves_no_lost_race(after_one, kitchen)
+  prove can_win_after(kitchen, [:wait])
+  prove can_win_after(kitchen, [:wait, :wait])
+  prove if asked == 1 { List.filled(asked, Move.wait)[..1] == [Move.wait] }
+  prove if asked >= 2 { List.filled(asked, Move.wait)[..2] == [Move.wait, :wait] }
+}
+
+proof fn waiting_saves_no_lost_race(race: Race, kitchen: Kitchen) {
+  require race.ending() is none
+
+  spec next = play_turn(race, kitchen, :wait)
+  claim if is_lost(race, kitchen) { is_lost(next, kitchen) }
+
+  prove every moves: List<Move> {
+    if is_win(next, kitchen, moves) { not is_lost(race, kitchen) }
+  } by {
+    a_win_comes_by_dawn(next, kitchen, moves)
+    prove is_win(race, kitchen, [Move.wait] + moves)
+  }
+}
+
+proof fn a_win_comes_by_dawn(race: Race, kitchen: Kitchen, moves: [Move]) {
+  claim if is_win(race, kitchen, moves) { moves.size <= dawn - race.turn }
+
+  if moves.first() is some(first) and is_win(race, kitchen, moves) {
+    a_win_comes_by_dawn(play_turn(race, kitchen, first), kitchen, moves[1..])
+  }
+}
 
 // Whether some win begins with these moves.
 spec fn has_win_from(race: Race, kitchen: Kitchen, opening: [Move]) -> Bool {

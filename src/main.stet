@@ -34,6 +34,10 @@ fn play(seed: u64, head_start: HeadStart) {
       and plan == dealt.solution
   }
 
+  // It begins once, with the head start that was asked for.
+  claim Session.begin.calls.size == 1
+  claim before Session.begin(_, asked) { asked == head_start }
+
   dealt = deal(seed)
   var session = Session.new(seed, dealt.kitchen, dealt.solution), input = io.stdin()
   print_report(session.begin(head_start))

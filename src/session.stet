@@ -12,7 +12,7 @@ import ./prose
 import ./race { Ending, Move, Race }
 import ./search { is_lost, is_win }
 import ./senses
-import ./solver { fair_head_start, is_last_chance, last_chance, solve }
+import ./solver { can_win_after, fair_head_start, is_last_chance, last_chance, solve }
 import ./status { edge_list, food_list, status }
 
 const line_width = 79
@@ -45,6 +45,11 @@ pub type Session {
     ((old @moves).is_prefix_of(@moves) or @moves.is_prefix_of(old @moves))
       and @taken_back == old @taken_back + max((old @moves).size - @moves.size, 0)
   }
+
+  // The turns that you slept through always stand, and they never cost you the race.
+  claim every method except [begin] { @slept == old @slept }
+  claim @slept <= @moves.size and every move in @moves[..@slept] { move == :wait }
+  claim @slept == 0 or can_win_after(@kitchen, @moves[..@slept])
 
   // Each stroke covers every turn so far, and ends with how that starter is now.
   claim @your_history.size == @race.turn + 1 and @your_history[@race.turn] == @race.you.dough
@@ -106,6 +111,11 @@ fn works_after_the_race(command: Command) -> Bool {
 pub fn Session.begin(edit self, head_start: HeadStart = 0) -> List<Text> {
   require @race.turn == 0
   claim @ends_with_strokes(result)
+
+  // You sleep through as much of the head start as leaves a win, and never wake to a lost race.
+  claim @race.turn == @slept
+    and is_last_chance(@kitchen, List.filled(head_start, Move.wait), @slept)
+  claim if not is_lost(Race.start(), @kitchen) { not is_lost(@race, @kitchen) }
 
   slept = fair_head_start(@kitchen, head_start)
   opening = prose.opening(@seed, slept)
@@ -350,6 +360,7 @@ fn Session.rewind(edit self) -> List<Text> {
 // a line at a time, since the rye makes one remark for all the turns of a wait.
 fn Session.knock_back(edit self, turn: Turn) -> List<Text> {
   require turn < @race.turn
+  proved require @slept <= turn
   claim @is_back_at(old self, turn) and @has_quit == old @has_quit
 
   var earlier = at_midnight(@seed, @kitchen), happened = List<Event>()

@@ -139,6 +139,6 @@ pub spec fn is_last_chance(kitchen: Kitchen, moves: [Move], turn: Int) -> Bool {
     and every later in turn + 1..=moves.size { not can_win_after(kitchen, moves[..later]) }
 }
 
-spec fn can_win_after(kitchen: Kitchen, moves: [Move]) -> Bool {
+pub spec fn can_win_after(kitchen: Kitchen, moves: [Move]) -> Bool {
   replay(Race.start(), kitchen, moves) is some(race) and not is_lost(race, kitchen)
 }
