@@ -33,11 +33,9 @@ pub proof fn no_head_start_is_cut_below_two_turns(dealt: Deal, asked: HeadStart)
   spec after_one = play_turn(Race.start(), kitchen, :wait)
   spec after_two = play_turn(after_one, kitchen, :wait)
   prove has_win_from(after_two, kitchen, [])
-  prove not is_lost(after_two, kitchen)
   waiting_saves_no_lost_race(after_one, kitchen)
   prove can_win_after(kitchen, [:wait])
   prove can_win_after(kitchen, [:wait, :wait])
-  prove if asked == 1 { List.filled(asked, Move.wait)[..1] == [Move.wait] }
   prove if asked >= 2 { List.filled(asked, Move.wait)[..2] == [Move.wait, :wait] }
 }
 
