@@ -4,8 +4,9 @@ A text adventure in which two sourdough starters race across a dark kitchen, abl
 swelling until they spill. Beat the rye to the mixing bowl before dawn, 36 turns away.
 
     stet build
-    tmp/main             # a random kitchen
-    tmp/main --seed 1    # the same kitchen every time
+    tmp/main                            # a random kitchen
+    tmp/main --seed 1                   # the same kitchen every time
+    tmp/main --seed 1 --head-start 3    # that kitchen, with the rye 3 turns ahead
 
 It reads and prints whole lines, and needs a UTF-8 terminal that's 80 columns wide. In kitchen 1,
 typing `eat oats`, `wait` and `spill rack` gets you this far:
@@ -37,12 +38,17 @@ The rye pays no attention to warmth, or to salt that hasn't fallen yet. You shou
 | Takes turns back | |
 |-|-|
 | `undo [N]` | Take back the last line that spent time, or N turns. A wait that's cut short counts as the shorter wait. |
-| `restart` | Take back every turn. |
+| `restart` | Take back every turn that you've played. |
 | `rewind` | Go back to your last chance: the latest turn from which the rye can still be beaten. |
 
 These work after a loss, a dead heat or dawn too, when the game names your last chance and the move
 that you made then. A win ends the program, and says how many turns you took back. `hint` finds a win
 whenever there is one.
+
+With `--head-start N`, from 0 to 4, you oversleep: you wait in your jar for the first N turns while the
+rye plays. Dawn is still at 06:00, and those turns can't be taken back. Every kitchen allows 2. About
+one in eight can't be won after 3, and one in three after 4, so there you wake at your last chance, and
+the opening says so. With no `--seed`, you get a kitchen that allows all N.
 
 ## What's proved, and what isn't
 Proved, of every kitchen that's dealt:
@@ -66,6 +72,9 @@ Proved, of every turn:
 Proved, of the night that you play:
 - There's one session, in the kitchen that was dealt, and its race is always just what the moves
   that stand have made of it, a turn at a time.
+- You sleep through the whole head start if that leaves a win, and otherwise through as much of it as
+  does, which is at least 2 turns. So there's always a win from when you wake.
+- The turns that you slept through are waits. No command takes one back, or counts it as taken back.
 - An allowed move takes one turn. `wait N` takes N, but stops as soon as your rise or the race ends.
   A refused move, nonsense and any command that only tells you something leave the race as it was.
 - Only `undo`, `restart` and `rewind` take turns back, and just the ones that they should. Both
@@ -98,6 +107,11 @@ So are these parts of taking turns back:
 - The lines that close a race. They name the last chance that `rewind` goes to, or give the count.
 - Speed. Finding the last chance after a night of waiting usually takes about a tenth of a second, and
   about one second in the hardest of the first 6,000 kitchens.
+
+And these parts of a head start:
+- Reading the option, the words of the opening and the endings, and picking a kitchen with no `--seed`.
+- That the night goes on word for word as it would after that wait. Random nights compare the two.
+- Speed. The opening needs a search, and takes under a second in each of the first 6,000 kitchens.
 
 That a seed keeps its kitchen is only tested, against a record of what 100 seeds deal and 1,000 draw.
 A change to the draw, the rules, the rye's habits or the beam search can give a seed another kitchen.
