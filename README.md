@@ -51,67 +51,61 @@ one in eight can't be won after 3, and one in three after 4, so there you wake a
 the opening says so. With no `--seed`, you get a kitchen that allows all N.
 
 ## What's proved, and what isn't
-Proved, of every kitchen that's dealt:
+Proved, of every kitchen that a seed gives:
 - It can be won from the first turn, after waiting out the first two turns, and after opening with
-  `eat crumbs`. The rye wins if you only wait, and copying its habits doesn't beat it.
-- Dealing always ends, and could only crash if seed 0 had no good draw, which a test rules out.
+  `eat crumbs`. The rye wins if you only wait, and playing as it does won't beat it.
+- Setting it up always ends. It could only crash while setting up kitchen 0 as a fallback, and a test
+  shows that it doesn't.
 
 Proved, of every turn:
-- Just which moves are allowed, and waiting always is. If you and the rye traded places, the rules
-  would allow the same moves, with the same results. The rye only picks moves that they allow.
-- A starter with food left rises by the pace of its place, whether it waits, eats or smears. A smear
-  takes its 2 food first. Without food it's at its peak, and then slumps by 2 for each wait. Salt
-  flattens it on the turn that it lands, and salt and sugar stay.
+- A move is allowed exactly when the rules say so, and you can always wait.
+- The rye only makes moves that the rules allow. In its place you'd have the same moves, with the same
+  results.
+- A starter with food left rises at the pace of its place, whether it waits, eats or smears. A smear
+  takes its 2 food first. When the food runs out it's at its peak, and then slumps by 2 for each wait.
+- Salt flattens a starter on the turn that it lands. Salt and sugar stay where they land.
 - A starter only changes place by spilling over an edge that it's as high as, keeps spare height only
   from its peak, and never gains more than it eats. It clings at most twice in a place.
 - A dab's forecast counts down by one, whatever either starter does, and the dab is at its peak just
   when the count runs out. A new dab's count is from 3 to 6.
-- Playing a turn, replaying some moves and searching for a win always end, and never crash, given
-  stack for a search that's one call deep for each turn.
+- Working out where a turn leaves both starters and the dabs always ends, and never crashes.
 
 Proved, of the night that you play:
-- There's one session, in the kitchen that was dealt, and its race is always just what the moves
-  that stand have made of it, a turn at a time.
-- You sleep through the whole head start if that leaves a win, and otherwise through as much of it as
-  does, which is at least 2 turns. So there's always a win from when you wake.
+- You stay in the kitchen that the seed gave. The race is always the result of your moves so far,
+  leaving out any that you took back.
+- You sleep through the whole head start if that leaves a win. Otherwise you sleep for as long as does
+  leave one, which is at least 2 turns. So you can always win from when you wake.
 - The turns that you slept through are waits. No command takes one back, or counts it as taken back.
 - An allowed move takes one turn. `wait N` takes N, but stops as soon as your rise or the race ends.
   A refused move, nonsense and any command that only tells you something leave the race as it was.
-- Only `undo`, `restart` and `rewind` take turns back, and just the ones that they should. Both
-  starters, food, dabs, tins and the strokes' history go back with them, and every turn is counted.
+- Only `undo`, `restart` and `rewind` take turns back, and each goes as far as "How to play" says. Both
+  starters, food, dabs, tins and the strokes go back too, and every turn taken back is counted.
 - `rewind` goes to your exact last chance: some moves win from that turn, and none from any later one.
 - After a loss, a dead heat or dawn, only those three and `quit` change anything.
 - A bare `spill` tries the one edge that you'll be high enough for. With more or none, it takes no turn.
 - A sniff of a place, or of all dabs, has one line for each such dab, made from its owner, its place
   and its forecast. It says that there are none only if there are none.
-- A hint gives up only when no list of moves wins. Otherwise its move is the first of a win, and if you
-  follow hints from there, they last until you've won.
-- Every report ends with the two strokes. The history that each is painted from says how that starter
-  really was on every turn.
+- A hint gives up only when there's no way to win. Otherwise its move is the first of a win, and if you
+  keep following hints, you win. Its search always ends, and never crashes.
+- Every report ends with the two strokes, painted from a true record of each starter on every turn.
 
-Where the proofs stop:
-- They assume that memory and time don't run out. Code that isn't named above as never crashing, such
-  as the parser and the reports, is only tested not to.
-- They start from a command once it's parsed, and end before words are chosen or printed. So these are
-  only tested: reading a line, putting a forecast or a hint into words, laying those out in a report,
-  painting the strokes and printing.
-- They take these as the code gives them, so they're only tested too: where you both start, how warm
-  a place is, how big each food is, which of 3 to 6 turns a new dab takes, and the rye's habits.
-
-Also only tested: a starter's own forecast, `look`, `listen`, `map`, the news, the rye's remarks, the
-shape of a drawn kitchen, that a seed whose 64 draws all fail gets kitchen 0, and the exit codes.
-
-So are these parts of taking turns back:
-- That the rye's remarks go back too. Random nights are compared, word for word, with a game that was
-  only told the lines that stand.
-- The lines that close a race. They name the last chance that `rewind` goes to, or give the count.
-- Speed. Finding the last chance after a night of waiting usually takes about a tenth of a second, and
-  about one second in the hardest of the first 6,000 kitchens.
-
-And these parts of a head start:
-- Reading the option, the words of the opening and the endings, and picking a kitchen with no `--seed`.
-- That the night goes on word for word as it would after that wait. Random nights compare the two.
-- Speed. The opening needs a search, and takes under a second in each of the first 6,000 kitchens.
-
-That a seed keeps its kitchen is only tested, against a record of what 100 seeds deal and 1,000 draw.
-A change to the draw, the rules, the rye's habits or the beam search can give a seed another kitchen.
+The proofs assume that memory, stack and time don't run out. These things are only tested:
+- **Understanding what you type,** both lines and options. The proofs start from the command that a
+  line was taken to mean, so they don't rule out a misread line taking turns back or quitting.
+- **The words that you see.** That covers the opening, the news, the rye's remarks, `look`, `listen`,
+  `map`, painting the strokes, and putting a forecast, a hint, your last chance or a count into words.
+- **That the rest never crashes or hangs.** That includes taking turns back, and the search for your
+  last chance, which `rewind`, a lost race and a head start all use.
+- **What the rules are given:** where you both start, a kitchen's layout, how warm a place is, how big
+  each food is, which of 3 to 6 turns a new dab takes, and how the rye picks its moves.
+- **A starter's own forecast,** as opposed to a dab's.
+- **That a night goes on word for word,** remarks included, after turns are taken back or slept through.
+  Random nights are compared with ones that had only the lines that stand, or began with `wait N`.
+- **That a seed keeps its kitchen,** against a record of 100 finished kitchens and 1,000 first drafts. A
+  change to the rules, the rye's habits or how kitchens are drafted and checked can give it another.
+- **Picking a kitchen** when there's no `--seed`, and falling back on kitchen 0 if none of a seed's 64
+  drafts makes a good race.
+- **Speed.** Finding the last chance after a night of waiting usually takes about a tenth of a second,
+  and about one second in the hardest of the first 6,000 kitchens. In those, the opening with a head
+  start takes under a second.
+- **The exit codes.**
