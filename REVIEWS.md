@@ -37,3 +37,37 @@ chance or the head start.
   newline, a 20 MB line, and the game's output piped into itself.
 - The gap in a sniff of the rye. In kitchen 1, after `eat oats`, it's "due to peak at 8 in 3 turns", and
   then eats again. The owner has settled that.
+
+## 2027-01-07, a second review, at d147104
+This one looked where the first didn't: at the words of each report, at a real terminal, and for the
+slowest search. I found one small bug, which is close to the two above. Those are still there.
+
+### Bug
+1. **Small words before `exit`, `undo`, `restart` or `rewind` are ignored, so `to the exit` ends the
+   program.** With `--seed 1`, type `eat oats` and `to the exit`.
+   - Right: a refusal, and the night goes on, as it does for `go to the exit` and `exit the jar`.
+     NOTES.md says that `exit` "only ends the game by itself, or as `quit the game`".
+   - Seen: "You settle where you are, and form a crust.", and the night is gone.
+   - Turns go back in the same way, though few would type it. After `wait 12`, `a turn, undo` takes
+     back all 12 and `a turn rewind` takes back 7. NOTES.md says "Small words count as other words",
+     and `undo a turn` is refused. The first review's lines all had their small words after the verb.
+
+### For the owner to decide
+- **`smear PLACE` smears where you are, whatever place you name.** In kitchen 1, type `eat oats`,
+  `wait`, `spill rack`, `eat flour` and `smear the larder`. The dab goes under the salt tin on the rack,
+  and the report doesn't say that the place was ignored. NOTES.md allows it, and `undo` gets it back.
+
+### What I tried
+- 10,000 nights (kitchens 30000 to 39999) against a second game, written in Python, which learned each
+  kitchen and the rye's moves only from what was printed. They mixed hints, salting the rye, stalling
+  and random moves, and reached all four endings. On about 229,000 turns the two agreed on the news,
+  heights, food, edges, warmth, tins, the cat's warnings, `map`, where the rye was heading and the
+  strokes. Every move of the rye's was allowed, no remark came twice, and about 168,000 moves that the
+  rules forbid were refused.
+- The gap in your own forecast, which assumes that the rye only waits. All 37,000 that were waited out
+  came true.
+- A night of waiting in kitchens 40039 to 99999. None crashed, and the slowest was 74725, at 1.4 s.
+  Then, in 24 of the slowest kitchens, I searched for the opening that makes a `hint`, a `rewind` or a
+  loss slowest. The worst run took just under 2 s and 150 MB, with four running at once.
+- A real terminal: stopping and resuming, Ctrl-D in mid-line, a hang-up, arrow keys, non-blocking input
+  and 200 pasted lines. Also closed input and output, the largest seed, and bad or repeated options.
