@@ -157,6 +157,7 @@ test "with a head start and no seed, it names a kitchen that plays the same agai
 const openings: List<Text> = [
   "You knock", "The night has", "Nothing is lost", "You can undo", "The race is over",
   "Your last chance", "You took back", "Your oldest", "The rye can't", "You oversleep",
+  "To leave a place",
 ]
 
 fn check_night(options: Str, typed: Str, told: [Str], fingerprint: Str) {
@@ -349,5 +350,20 @@ test "a head start of 0 is none" with scenarios {
     "eat crumbs, undo, quit",
     ["You knock the night back 1 turn, to 00:00."],
     "1ae2513f4e130ed9",
+  )
+}
+
+test "a line that only mentions an exit doesn't end the night" with scenarios {
+  check_night(
+    "--seed 1",
+    "eat oats, to the exit, quit my turn, exit over, quit game turn, wait, Exit the game!, "
+      + "look",
+    [
+      "To leave a place, SPILL. To give up the night, type QUIT by itself.",
+      "To leave a place, SPILL. To give up the night, type QUIT by itself.",
+      "To leave a place, SPILL. To give up the night, type QUIT by itself.",
+      "To leave a place, SPILL. To give up the night, type QUIT by itself.",
+    ],
+    "ef3e3b7dd7b16251",
   )
 }
