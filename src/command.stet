@@ -42,7 +42,7 @@ const filler: List<Text> = [
 ]
 
 // In lower case, without the punctuation that follows a word.
-fn all_words(text: Str) -> List<Text> {
+pub fn all_words(text: Str) -> List<Text> {
   lowered = text.lower_ascii()
   lowered.words().map(word => copy word.trim_end_chars(ascii_set(".,!")))
 }
@@ -91,7 +91,15 @@ fn parse_wait(words: [Text]) -> Command {
   :wait_for(count_named(words) else fail Confusion.bad_count)
 }
 
+pub spec fn asks_to_quit(words: [Text]) -> Bool {
+  words is ["quit" | "exit" | "q"]
+    | ["quit" | "exit" | "q", "game"]
+    | ["quit" | "exit" | "q", "the", "game"]
+}
+
 pub fn parse(line: Str) -> Command {
+  claim (succeeds and result == :quit) == asks_to_quit(all_words(line))
+
   words = telling_words(line)
   verb = words.first() else fail Confusion.silence
   rest = words[1..]
