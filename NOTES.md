@@ -21,6 +21,8 @@
 9. No turn is taken back unless I ask.
 10. A seed deals the same kitchen with or without a head start.
 11. No command takes back a turn that I slept through, or counts one as taken back.
+12. The program only quits for `quit`, `exit` or `q`, alone or followed by just `game` or `the game`.
+13. A refused line leaves the night exactly as it was.
 
 ## Other rules that a player would notice
 The owner has settled these six:
@@ -61,6 +63,13 @@ Taking turns back:
 - A win ends the program, and gives the total of turns taken back, if any were. Nothing resets it.
 - No report takes more than a couple of seconds.
 
+Reading a line:
+- Capitals, spacing, and a `.`, `,` or `!` after a word don't matter.
+- The small words are the, a, an, some, my, your, to, on, onto, in, into, at, over, under, for, of, turn,
+  turns and around. The verb is the first word that isn't one. They're ignored, except as follows.
+- Any quit that rule 12 doesn't list, such as `to the exit` or `quit my turn`, is told to type QUIT by
+  itself.
+
 The rest:
 - You and the rye move at once. If you go for the same food on the same turn you both get it, and you
   can share a place.
@@ -82,7 +91,6 @@ The rest:
 - A hint's win needn't be the quickest one.
 - A bare `spill` takes the edge if there's only one, or only one that you'll be high enough for.
 - The rye never makes the same remark twice in a night, unless the first was taken back.
-- `quit` or `exit` only ends the game by itself, or as `quit the game`. `exit the jar` is refused.
 - `cling` and `smear` ignore any words after them, and act once, where you are.
 - The program exits with 0 on a win, on `quit` and at the end of the input. It exits with 2 for a bad
   option or input that can't be read, 101 if its output can't be written, and 141 if its pipe is

@@ -100,10 +100,10 @@ pub spec fn asks_to_quit(words: [Text]) -> Bool {
 pub fn parse(line: Str) -> Command {
   claim (succeeds and result == :quit) == asks_to_quit(all_words(line))
 
-  words = telling_words(line)
-  verb = words.first() else fail Confusion.silence
-  rest = words[1..]
-  match verb[..] {
+  words = all_words(line)
+  verb_at = words.find_where(word => not filler.has(word)) else fail Confusion.silence
+  rest = words[verb_at + 1..].filter(word => not filler.has(word))
+  match words[verb_at][..] {
     "eat" | "e" => {
       if rest.is_empty() { return :eat_something }
       :play(:eat(food_named(rest) else fail Confusion.unknown_food))
@@ -126,10 +126,8 @@ pub fn parse(line: Str) -> Command {
     "undo" => :undo_turns(count_named(rest) else fail Confusion.bad_undo_count)
     "restart" if is_bare(line) => :restart
     "rewind" if is_bare(line) => :rewind
-    "quit" | "exit" | "q" => {
-      if rest.any(word => word != "game") { fail Confusion.unclear_quit }
-      :quit
-    }
+    "quit" | "exit" | "q" if words is [_] | [_, "game"] | [_, "the", "game"] => :quit
+    "quit" | "exit" | "q" => fail Confusion.unclear_quit
     else => fail Confusion.unknown_verb
   }
 }
