@@ -157,12 +157,12 @@ test "with a head start and no seed, it names a kitchen that plays the same agai
 const openings: List<Text> = [
   "You knock", "The night has", "Nothing is lost", "You can undo", "The race is over",
   "Your last chance", "You took back", "Your oldest", "The rye can't", "You oversleep",
-  "To leave a place",
+  "To leave a place", "That's beyond",
 ]
 
-fn check_night(options: Str, typed: Str, told: [Str], fingerprint: Str) {
+fn check_night(options: Str, typed: Str, told: [Str], fingerprint: Str, separator: Str = ", ") {
   with_game(() => {
-    run = run_command(options, input: typed.replace(", ", "\n") + "\n")
+    run = run_command(options, input: typed.replace(separator, "\n") + "\n")
     expect run.exit_code == 0 and run.stderr == ""
     expect run.stdout.lines().filter(line => openings.any(opening => line.starts_with(opening)))
       == told
@@ -365,5 +365,27 @@ test "a line that only mentions an exit doesn't end the night" with scenarios {
       "To leave a place, SPILL. To give up the night, type QUIT by itself.",
     ],
     "ef3e3b7dd7b16251",
+  )
+}
+
+test "small words around an undo, a rewind or a restart take no turn back" with scenarios {
+  check_night(
+    "--seed 1",
+    "wait 12; undo to turn 10; undo to 10; undo turn 10; a turn, undo; the undo 2; "
+      + "a turn rewind; the restart; Undo 2 turns.; undo 1 turn; rewind!; q game; look",
+    [
+      "You can undo from 1 to 36 turns.",
+      "You can undo from 1 to 36 turns.",
+      "You can undo from 1 to 36 turns.",
+      "You can undo from 1 to 36 turns.",
+      "You can undo from 1 to 36 turns.",
+      "That's beyond a starter. Try EAT, WAIT, SPILL, CLING, SMEAR, SNIFF or HELP.",
+      "That's beyond a starter. Try EAT, WAIT, SPILL, CLING, SMEAR, SNIFF or HELP.",
+      "You knock the night back 2 turns, to 01:40.",
+      "You knock the night back 1 turn, to 01:30.",
+      "You knock the night back 4 turns, to 00:50.",
+    ],
+    "e070c7d3d374d711",
+    separator: "; ",
   )
 }
