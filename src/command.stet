@@ -97,8 +97,24 @@ pub spec fn asks_to_quit(words: [Text]) -> Bool {
     | ["quit" | "exit" | "q", "the", "game"]
 }
 
+// The N of `undo N`, `undo N turn` or `undo N turns`.
+spec fn undo_count(words: [Text]) -> Int? {
+  if words is ["undo", _] | ["undo", _, "turn" | "turns"] { words[1].to_int() } else { none }
+}
+
+pub spec fn asks_to_go_back(words: [Text]) -> Bool {
+  words is ["undo" | "restart" | "rewind"] or undo_count(words) is some(1..=36)
+}
+
 pub fn parse(line: Str) -> Command {
+  // These can't be taken back, so each is read from its own whole lines, and from no others.
   claim (succeeds and result == :quit) == asks_to_quit(all_words(line))
+  claim (succeeds and result == :restart) == (all_words(line) is ["restart"])
+  claim (succeeds and result == :rewind) == (all_words(line) is ["rewind"])
+  claim (succeeds and result == :undo_line) == (all_words(line) is ["undo"])
+  claim every count: TurnCount {
+    (succeeds and result == :undo_turns(count)) == (undo_count(all_words(line)) == count)
+  }
 
   words = all_words(line)
   verb_at = words.find_where(word => not filler.has(word)) else fail Confusion.silence

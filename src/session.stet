@@ -1,7 +1,9 @@
 // One night's play: it takes each line that the player types, and returns the report.
 import unicode/wrapping
 import ./brush { stroke }
-import ./command { Command, Confusion, TurnCount, all_words, asks_to_quit, parse, spelled }
+import ./command {
+  Command, Confusion, TurnCount, all_words, asks_to_go_back, asks_to_quit, parse, spelled,
+}
 import ./dough { Dough }
 import ./habit { is_turn, play_turn, replay }
 import ./heckler { Heckler }
@@ -129,8 +131,9 @@ pub fn Session.answer(edit self, line: Str) -> List<Text> {
   require not @is_over()
   claim @ends_with_strokes(result)
 
-  // You give up the night just when the whole line says so, however it's been read.
+  // You only lose the night, or any turn of it, when the whole line says so.
   claim @has_quit == asks_to_quit(all_words(line))
+  claim (old @moves).is_prefix_of(@moves) or asks_to_go_back(all_words(line))
 
   // Nonsense changes nothing, and a command plays just the moves that it asks for.
   claim if parse(line) fails _ { identical(self, old self) }
