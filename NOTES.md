@@ -18,7 +18,8 @@
    stand. Only the count of turns taken back, and which winning move a hint picks, may differ.
 8. My last chance is exact: the race can be won from that turn, and from no later turn of the night as
    it stands. A hint gives up only when no win exists, and following hints wins.
-9. No turn is taken back unless I ask.
+9. No turn is taken back unless I ask. Only these whole lines ask: `undo`, `undo N`, `undo N turn`,
+   `undo N turns`, `restart` and `rewind`.
 10. A seed deals the same kitchen with or without a head start.
 11. No command takes back a turn that I slept through, or counts one as taken back.
 12. The program only quits for `quit`, `exit` or `q`, alone or followed by just `game` or `the game`.
@@ -33,10 +34,11 @@ The owner has settled these six:
   You can still play yourself into a lost position.
 - A starter's forecast, unlike a dab's, assumes that both starters only wait. So a sniff of the rye
   may not come true.
-- Once the race is over, a bad `undo N` is still told the range. `rewind 3`, `restart now` and
-  `quit now` aren't commands, so they get "The race is over."
-- Small words count as other words, so that no turn goes back unasked: `rewind a turn` is refused, and
-  so is `undo a turn`. `undo 3 turns` is fine.
+- Once the race is over, a refused `undo` is still told the range. Any other line that's refused, such
+  as `rewind 3` or `quit now`, gets "The race is over."
+- Small words count as other words, before the verb or after it, so that no turn goes back unasked.
+  `undo to 10` and `a turn, undo` are told the range. `rewind a turn` and `the restart` are "beyond a
+  starter".
 
 A head start:
 - `--head-start N` takes a whole number from 0 to 4, and 0 is the same as leaving it out. Anything else

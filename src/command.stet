@@ -49,13 +49,6 @@ pub fn all_words(text: Str) -> List<Text> {
 
 fn telling_words(text: Str) -> List<Text> { all_words(text).filter(word => not filler.has(word)) }
 
-// Whether the line stops at its verb. Even filler counts here, since `undo a turn` doesn't ask for
-// all that a bare `undo` may take back.
-fn is_bare(line: Str) -> Bool {
-  words = all_words(line)
-  words.find_where(word => not filler.has(word)) == words.size - 1
-}
-
 // A place goes by its name on the map, or by its title in the reports.
 fn place_named(words: [Text]) -> Place? {
   name = words.join("")  // This lets "bread bin" name the breadbin.
@@ -138,10 +131,13 @@ pub fn parse(line: Str) -> Command {
     "map" | "m" => :map
     "hint" => :hint
     "help" | "?" => :help
-    "undo" if is_bare(line) => :undo_line
-    "undo" => :undo_turns(count_named(rest) else fail Confusion.bad_undo_count)
-    "restart" if is_bare(line) => :restart
-    "rewind" if is_bare(line) => :rewind
+    // Even filler counts from here on, since `undo to 10` doesn't ask for 10 turns.
+    "undo" if words.size == 1 => :undo_line
+    "undo" if words is ["undo", _] | ["undo", _, "turn" | "turns"] =>
+      :undo_turns(count_named(words[1..2]) else fail Confusion.bad_undo_count)
+    "undo" => fail Confusion.bad_undo_count
+    "restart" if words.size == 1 => :restart
+    "rewind" if words.size == 1 => :rewind
     "quit" | "exit" | "q" if words is [_] | [_, "game"] | [_, "the", "game"] => :quit
     "quit" | "exit" | "q" => fail Confusion.unclear_quit
     else => fail Confusion.unknown_verb
