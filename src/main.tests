@@ -157,7 +157,7 @@ test "with a head start and no seed, it names a kitchen that plays the same agai
 const openings: List<Text> = [
   "You knock", "The night has", "Nothing is lost", "You can undo", "The race is over",
   "Your last chance", "You took back", "Your oldest", "The rye can't", "You oversleep",
-  "To leave a place", "That's beyond",
+  "To leave a place", "That's beyond", "That's one turn",
 ]
 
 fn check_night(options: Str, typed: Str, told: [Str], fingerprint: Str, separator: Str = ", ") {
@@ -387,5 +387,35 @@ test "small words around an undo, a rewind or a restart take no turn back" with 
     ],
     "e070c7d3d374d711",
     separator: "; ",
+  )
+}
+
+test "a smear that names another place, or a number, leaves no dab" with scenarios {
+  check_night(
+    "--seed 1",
+    "eat oats, wait, spill rack, smear the larder, smear here, eat flour, smear the larder, "
+      + "dab 2, smear a dab under the lid of the salt tin on the spice rack, sniff dabs",
+    [
+      "That's one turn at a time, and only where you are. Type SMEAR by itself.",
+      "That's one turn at a time, and only where you are. Type SMEAR by itself.",
+      "That's one turn at a time, and only where you are. Type SMEAR by itself.",
+    ],
+    "9b310f6f65289fbe",
+  )
+}
+
+test "a cling that names another place, or a number, takes no turn" with scenarios {
+  check_night(
+    "--seed 1",
+    "cling 2, eat oats, wait, cling 2, hold tight, cling to the rack, "
+      + "cling to the edge of my jar, hold on, cling here, undo",
+    [
+      "That's one turn at a time, and only where you are. Type CLING by itself.",
+      "That's one turn at a time, and only where you are. Type CLING by itself.",
+      "That's one turn at a time, and only where you are. Type CLING by itself.",
+      "That's one turn at a time, and only where you are. Type CLING by itself.",
+      "You knock the night back 1 turn, to 00:30.",
+    ],
+    "597196ef23e9ada7",
   )
 }
