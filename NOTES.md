@@ -24,6 +24,7 @@
 11. No command takes back a turn that I slept through, or counts one as taken back.
 12. The program only quits for `quit`, `exit` or `q`, alone or followed by just `game` or `the game`.
 13. A refused line leaves the night exactly as it was.
+14. A smear or a cling is never played for a line that names another place, or a number.
 
 ## Other rules that a player would notice
 The owner has settled these six:
@@ -71,6 +72,8 @@ Reading a line:
   turns and around. The verb is the first word that isn't one. They're ignored, except as follows.
 - Any quit that rule 12 doesn't list, such as `to the exit` or `quit my turn`, is told to type QUIT by
   itself.
+- A smear or a cling may name the place that you're in more than once. One with a word that README.md
+  doesn't allow is told to type SMEAR or CLING by itself, even if the plain move would be refused too.
 
 The rest:
 - You and the rye move at once. If you go for the same food on the same turn you both get it, and you
@@ -93,7 +96,6 @@ The rest:
 - A hint's win needn't be the quickest one.
 - A bare `spill` takes the edge if there's only one, or only one that you'll be high enough for.
 - The rye never makes the same remark twice in a night, unless the first was taken back.
-- `cling` and `smear` ignore any words after them, and act once, where you are.
 - The program exits with 0 on a win, on `quit` and at the end of the input. It exits with 2 for a bad
   option or input that can't be read, 101 if its output can't be written, and 141 if its pipe is
   closed. Nothing is saved.

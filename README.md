@@ -32,6 +32,10 @@ The last two lines are the night so far: fat where each of you was rising, and d
 | `cling` | Hold your peak, up to twice in each place. Nobody can eat or spill while the cat is changing beds. |
 | `smear` | While rising, give 2 food to a dab. It peaks 3 to 6 turns later, and pops any tin in that place. Salt flattens whoever it lands on, and slows that place to 1 a turn. Sugar speeds it up by 2. |
 
+`smear` (or `dab`) and `cling` (or `hold`, or `c`) act once, where you are. After them you may type only
+small words such as `the` and `under`, the place that you're in, and `dab`, `tin`, `lid`, `salt`,
+`sugar`, `edge` and `here`. Any other line is refused, even a harmless one such as `hold tight`.
+
 `sniff`, `listen` (for where the warmth is going), `map`, `look`, `hint`, `help` and `quit` are free.
 The rye pays no attention to warmth, or to salt that hasn't fallen yet. You should.
 

@@ -34,12 +34,17 @@ pub type Confusion =
   | bad_count
   | bad_undo_count
   | unclear_quit
+  | unclear_cling
+  | unclear_smear
 
 // Words that make a command read better, but don't change it.
 const filler: List<Text> = [
   "the", "a", "an", "some", "my", "your", "to", "on", "onto", "in", "into", "at", "over", "under",
   "for", "of", "turn", "turns", "around",
 ]
+
+// What a smear or a cling may mention, wherever you are.
+const things_at_hand: List<Text> = ["dab", "tin", "lid", "salt", "sugar", "edge", "here"]
 
 // In lower case, without the punctuation that follows a word.
 pub fn all_words(text: Str) -> List<Text> {
@@ -49,10 +54,25 @@ pub fn all_words(text: Str) -> List<Text> {
 
 fn telling_words(text: Str) -> List<Text> { all_words(text).filter(word => not filler.has(word)) }
 
-// A place goes by its name on the map, or by its title in the reports.
+// A place goes by its name on the map, or by its title in the reports. These have no spaces, which
+// lets "bread bin" name the breadbin.
+fn names(place: Place) -> List<Text> { [place.name, telling_words(place.title).join("")] }
+
 fn place_named(words: [Text]) -> Place? {
-  name = words.join("")  // This lets "bread bin" name the breadbin.
-  Place.all.first_where(place => name == place.name or name == telling_words(place.title).join(""))
+  name = words.join("")
+  Place.all.first_where(place => names(place).has(name))
+}
+
+// Whether the words speak of nothing but this place and the things at hand.
+fn keeps_to(place: Place, words: [Text]) -> Bool {
+  allowed = names(place)
+  var unmatched = ""
+  for word in words {
+    if not things_at_hand.has(word) { unmatched.add(word) }
+    if allowed.has(unmatched) { unmatched.clear() }
+  }
+
+  unmatched.is_empty()
 }
 
 fn food_named(words: [Text]) -> Food? {
@@ -99,7 +119,7 @@ pub spec fn asks_to_go_back(words: [Text]) -> Bool {
   words is ["undo" | "restart" | "rewind"] or undo_count(words) is some(1..=36)
 }
 
-pub fn parse(line: Str) -> Command {
+pub fn parse(line: Str, here: Place) -> Command {
   // These can't be taken back, so each is read from its own whole lines, and from no others.
   claim (succeeds and result == :quit) == asks_to_quit(all_words(line))
   claim (succeeds and result == :restart) == (all_words(line) is ["restart"])
@@ -123,8 +143,10 @@ pub fn parse(line: Str) -> Command {
       :play(:spill(place_named(destination) else fail Confusion.unknown_place))
     }
     "wait" | "rise" | "w" | "z" => parse_wait(rest.filter(word => word != "next"))
-    "cling" | "hold" | "c" => :play(:cling)
-    "smear" | "dab" => :play(:smear)
+    "cling" | "hold" | "c" if keeps_to(here, rest) => :play(:cling)
+    "cling" | "hold" | "c" => fail Confusion.unclear_cling
+    "smear" | "dab" if keeps_to(here, rest) => :play(:smear)
+    "smear" | "dab" => fail Confusion.unclear_smear
     "sniff" | "smell" => :sniff(parse_subject(rest))
     "look" | "l" => :look
     "listen" => :listen

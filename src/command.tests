@@ -1,76 +1,87 @@
-test "every move can be typed" (move: Move) { expect parse(spelled(move)) == :play(move) }
+fn parse_in_jar(line: Str) -> Command { parse(line, :jar) }
+
+test "every move can be typed" (move: Move) { expect parse_in_jar(spelled(move)) == :play(move) }
 
 test "a place can be named as the reports name it" {
   place = each(Place.all)
-  expect parse("spill onto {place.title}") == :play(:spill(place))
-  expect parse("sniff the dab in {place.title}") == :sniff(:dabs_in(place))
+  expect parse_in_jar("spill onto {place.title}") == :play(:spill(place))
+  expect parse_in_jar("sniff the dab in {place.title}") == :sniff(:dabs_in(place))
 }
 
 test "any word of a place's name means that place, or is refused" {
   place = each(Place.all)
   for word in place.title.words().list()[1..] {  // The first is "the" or "your".
-    spill = parse("spill onto the {word}") catch _ { :play(:spill(place)) }
-    sniff = parse("sniff the {word}") catch _ { :sniff(:dabs_in(place)) }
+    spill = parse_in_jar("spill onto the {word}") catch _ { :play(:spill(place)) }
+    sniff = parse_in_jar("sniff the {word}") catch _ { :sniff(:dabs_in(place)) }
     expect spill == :play(:spill(place)) and sniff == :sniff(:dabs_in(place))
   }
 }
 
 test "a line only quits if it speaks of nothing but the game" {
   verb = each("quit", "exit", "q")
-  expect parse(verb) == :quit and parse("{verb} the game!") == :quit
+  expect parse_in_jar(verb) == :quit and parse_in_jar("{verb} the game!") == :quit
 
   things = Place.all.map(place => copy place.title)
     + Food.all.map(food => copy food.name)
     + ["clinging", "waiting", "the rye", "north", "2"]
-  for thing in things { expect parse("{verb} {thing}") fails _ }
+  for thing in things { expect parse_in_jar("{verb} {thing}") fails _ }
 }
 
 test "case, spacing and small words don't matter" {
-  expect parse("  EAT   the Crumb! ") == :play(:eat(:crumbs))
-  expect parse("flop into the bread bin") == :play(:spill(:breadbin))
-  expect parse("smear a dab under the tin lid") == :play(:smear)
-  expect parse("wait for 3 turns") == :wait_for(3)
-  expect parse("wait for the next turn") == :play(:wait)
-  expect parse("spill over the edge") == :spill_somewhere
-  expect parse("eat") == :eat_something
+  expect parse_in_jar("  EAT   the Crumb! ") == :play(:eat(:crumbs))
+  expect parse_in_jar("flop into the bread bin") == :play(:spill(:breadbin))
+  expect parse_in_jar("smear a dab under the tin lid") == :play(:smear)
+  expect parse_in_jar("wait for 3 turns") == :wait_for(3)
+  expect parse_in_jar("wait for the next turn") == :play(:wait)
+  expect parse_in_jar("spill over the edge") == :spill_somewhere
+  expect parse_in_jar("eat") == :eat_something
 }
 
 test "what there is to sniff" {
-  expect parse("sniff") == :sniff(:everything)
-  expect parse("sniff my dab") == :sniff(:dabs)
-  expect parse("sniff the rye") == :sniff(:rye)
-  expect parse("smell myself") == :sniff(:yourself)
+  expect parse_in_jar("sniff") == :sniff(:everything)
+  expect parse_in_jar("sniff my dab") == :sniff(:dabs)
+  expect parse_in_jar("sniff the rye") == :sniff(:rye)
+  expect parse_in_jar("smell myself") == :sniff(:yourself)
 }
 
 test "nonsense is told apart" {
-  expect parse(" ") fails :silence
-  expect parse("xyzzy") fails :unknown_verb
-  expect parse("eat cat") fails :unknown_food
-  expect parse("spill moon") fails :unknown_place
-  expect parse("sniff moon") fails :unknown_subject
-  expect parse(
+  expect parse_in_jar(" ") fails :silence
+  expect parse_in_jar("xyzzy") fails :unknown_verb
+  expect parse_in_jar("eat cat") fails :unknown_food
+  expect parse_in_jar("spill moon") fails :unknown_place
+  expect parse_in_jar("sniff moon") fails :unknown_subject
+  expect parse_in_jar(
     each("wait 0", "wait -1", "wait 37", "wait 1 2", "wait 99999999999999999999")
   ) fails :bad_count
 }
 
 test "a fraction of a turn isn't read as whole turns" {
-  expect parse(each("wait .5", "wait ,5", "wait 0.5", "wait 1/2")) fails :bad_count
-  expect parse("Wait 5.") == :wait_for(5)
+  expect parse_in_jar(each("wait .5", "wait ,5", "wait 0.5", "wait 1/2")) fails :bad_count
+  expect parse_in_jar("Wait 5.") == :wait_for(5)
 }
 
 test "an undo is bare, or has a count of turns" {
-  expect parse("Undo!") == :undo_line
-  expect parse("undo 1") == :undo_turns(1) and parse("undo 36 turns") == :undo_turns(36)
+  expect parse_in_jar("Undo!") == :undo_line
+  expect parse_in_jar("undo 1") == :undo_turns(1)
+    and parse_in_jar("undo 36 turns") == :undo_turns(36)
   count = each("0", "-1", "37", "1.5", ".5", "1 2", "all", "a turn", "99999999999999999999")
-  expect parse("undo {count}") fails :bad_undo_count
+  expect parse_in_jar("undo {count}") fails :bad_undo_count
 }
 
 test "no word may follow a restart or a rewind" {
-  expect parse(" RESTART. ") == :restart and parse("rewind") == :rewind
+  expect parse_in_jar(" RESTART. ") == :restart and parse_in_jar("rewind") == :rewind
   verb = each("restart", "rewind")
-  expect parse("{verb} {each("3", "now", "the game", "the turn", verb)}") fails :unknown_verb
+  expect parse_in_jar("{verb} {each("3", "now", "the game", "the turn", verb)}") fails :unknown_verb
 }
 
-test "no line makes the parser panic" (line: Text) {
-  _ = parse(line) catch _ {}
+test "a smear or a cling may name where you are as a spill would, but not by half" {
+  expect parse("smear the bread bin", :breadbin) == :play(:smear)
+  expect parse("Cling to the window sill, here!", :sill) == :play(:cling)
+  expect parse("smear the rack, the spice rack", :rack) == :play(:smear)
+  expect parse("smear the {each("spice", "rack spice", "rackrack")}", :rack) fails :unclear_smear
+  expect parse("cling next", :shelf) fails :unclear_cling
+}
+
+test "no line makes the parser panic" (line: Text, here: Place) {
+  _ = parse(line, here) catch _ {}
 }

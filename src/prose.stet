@@ -56,6 +56,8 @@ pub table puzzlement(confusion: Confusion) -> Str {
   :bad_count       => "You can wait from 1 to 36 turns."
   :bad_undo_count  => "You can undo from 1 to 36 turns."
   :unclear_quit    => "To leave a place, SPILL. To give up the night, type QUIT by itself."
+  :unclear_cling   => "That's one turn at a time, and only where you are. Type CLING by itself."
+  :unclear_smear   => "That's one turn at a time, and only where you are. Type SMEAR by itself."
 }
 
 pub fn objection(refusal: Refusal, race: Race, kitchen: Kitchen) -> Text {

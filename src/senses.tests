@@ -43,14 +43,14 @@ test "sniffing a place finds every dab there, whoever left it, and no others" {
 test "all that a puzzled sniff offers can be sniffed, in its own words" {
   offers = puzzlement(:unknown_subject).trim_prefix("You can sniff ").replace(" or ", ", ")
   for offer in offers.split_text(", ") {
-    expect parse("sniff {offer.replace("a place", "the larder")}") is :sniff(_)
+    expect parse("sniff {offer.replace("a place", "the larder")}", :jar) is :sniff(_)
   }
 }
 
 test "a dab can be sniffed by what a sniff calls it" {
   place = each(Place.all)
   line = dab_line(each(Racer.all), place, :at_peak)
-  expect parse("sniff {line.cut_text(" smells").0}") == :sniff(:dabs_in(place))
+  expect parse("sniff {line.cut_text(" smells").0}", :jar) == :sniff(:dabs_in(place))
 }
 
 test "listening tells where the warmth is going" {

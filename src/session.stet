@@ -129,6 +129,7 @@ pub fn Session.begin(edit self, head_start: HeadStart = 0) -> List<Text> {
 
 pub fn Session.answer(edit self, line: Str) -> List<Text> {
   require not @is_over()
+  spec here = (old @race).you.place
   claim @ends_with_strokes(result)
 
   // You only lose the night, or any turn of it, when the whole line says so.
@@ -136,8 +137,8 @@ pub fn Session.answer(edit self, line: Str) -> List<Text> {
   claim (old @moves).is_prefix_of(@moves) or asks_to_go_back(all_words(line))
 
   // Nonsense changes nothing, and a command plays just the moves that it asks for.
-  claim if parse(line) fails _ { identical(self, old self) }
-  claim if parse(line) returns command {
+  claim if parse(line, here) fails _ { identical(self, old self) }
+  claim if parse(line, here) returns command {
     if (old self).is_racing()
         or command is :undo_line | :undo_turns(_) | :restart | :rewind | :help | :quit {
       @has_obeyed(old self, command)
@@ -147,20 +148,23 @@ pub fn Session.answer(edit self, line: Str) -> List<Text> {
   }
 
   // A sniff is of what you asked about, as it is now. A hint is the first move of the plan.
-  claim if @is_racing() and parse(line) returns :sniff(subject) {
+  claim if @is_racing() and parse(line, here) returns :sniff(subject) {
     result == @report(senses.sniff(@race, @kitchen, subject))
   }
 
-  claim if @is_racing() and parse(line) returns :hint {
+  claim if @is_racing() and parse(line, here) returns :hint {
     result == @report([if @plan.first() is some(move) { whisper(move) } else { no_hint }])
   }
 
   // A hint gives up just when no win exists.
-  claim if @is_racing() and parse(line) returns :hint {
+  claim if @is_racing() and parse(line, here) returns :hint {
     @plan.is_empty() == is_lost(@race, @kitchen)
   }
 
-  command = parse(line) catch confusion { return @report([@puzzlement(confusion)]) }
+  command = parse(line, @race.you.place) catch confusion {
+    return @report([@puzzlement(confusion)])
+  }
+
   if not @is_racing() and not works_after_the_race(command) { return @report([too_late]) }
   paragraphs = @obey(command)
   @report(paragraphs)
