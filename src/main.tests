@@ -157,7 +157,7 @@ test "with a head start and no seed, it names a kitchen that plays the same agai
 const openings: List<Text> = [
   "You knock", "The night has", "Nothing is lost", "You can undo", "The race is over",
   "Your last chance", "You took back", "Your oldest", "The rye can't", "You oversleep",
-  "To leave a place", "That's beyond", "That's one turn",
+  "To leave a place", "That's beyond", "That's one turn", "You can wait",
 ]
 
 fn check_night(options: Str, typed: Str, told: [Str], fingerprint: Str, separator: Str = ", ") {
@@ -417,5 +417,20 @@ test "a cling that names another place, or a number, takes no turn" with scenari
       "You knock the night back 1 turn, to 00:30.",
     ],
     "597196ef23e9ada7",
+  )
+}
+
+test "a wait for a turn's number isn't a wait of that many turns" with scenarios {
+  check_night(
+    "--seed 1",
+    "wait 2, wait for turn 5, wait to 5, z turn 5, wait for the next 3 turns, wait a turn, "
+      + "wait for 1 turn, undo",
+    [
+      "You can wait from 1 to 36 turns.",
+      "You can wait from 1 to 36 turns.",
+      "You can wait from 1 to 36 turns.",
+      "You knock the night back 1 turn, to 01:00.",
+    ],
+    "abe40949551ba5fb",
   )
 }
