@@ -78,3 +78,24 @@ test "a smear or a cling is played just when the line keeps to where you are" (s
     }
   }
 }
+
+test "a wait's number is a count, unless the words that lead to it name a turn" (seed: u64) {
+  var rng = random.new(seed)
+  session = Session.new(7, galley(), [])
+  harmless = small_words.filter(word => word[..] is not "to" | "turn") + ["next"]
+  for verb in ["wait", "rise", "w", "z"] {
+    count = "{rng.between(1, 6)}"
+    start = a_few_of(edit rng, small_words) + [copy verb] + a_few_of(edit rng, harmless)
+    lead = a_few_of(edit rng, harmless)
+    end = a_few_of(edit rng, small_words + ["next"])
+    check_same(session, (start + lead + [count] + end).join(" "), "wait {count}")
+    for word in ["to", "turn"] {
+      check_same(session, (start + [copy word] + lead + end).join(" "), "wait")
+      check_refused(
+        session,
+        (start + [copy word] + lead + [count] + end).join(" "),
+        "You can wait from 1 to 36 turns.",
+      )
+    }
+  }
+}
