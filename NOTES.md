@@ -72,6 +72,8 @@ Reading a line:
   turns and around. The verb is the first word that isn't one. They're ignored, except as follows.
 - Any quit that rule 12 doesn't list, such as `to the exit` or `quit my turn`, is told to type QUIT by
   itself.
+- A wait with `to` or `turn` anywhere between the verb and the number, such as `wait for turn 5`, is told
+  the range. `wait for the next 3 turns` and `wait a turn` are fine.
 - A smear or a cling may name the place that you're in more than once. One with a word that README.md
   doesn't allow is told to type SMEAR or CLING by itself, even if the plain move would be refused too.
 

@@ -52,7 +52,9 @@ pub fn all_words(text: Str) -> List<Text> {
   lowered.words().map(word => copy word.trim_end_chars(ascii_set(".,!")))
 }
 
-fn telling_words(text: Str) -> List<Text> { all_words(text).filter(word => not filler.has(word)) }
+fn is_telling(word: Text) -> Bool { not filler.has(word) }
+
+fn telling_words(text: Str) -> List<Text> { all_words(text).filter(is_telling) }
 
 // A place goes by its name on the map, or by its title in the reports. These have no spaces, which
 // lets "bread bin" name the breadbin.
@@ -99,9 +101,11 @@ fn count_named(words: [Text]) -> TurnCount? {
   TurnCount.of(try word.to_int())
 }
 
+// Takes the filler too, since `wait to 5` and `wait for turn 5` don't ask for 5 turns.
 fn parse_wait(words: [Text]) -> Command {
-  if words.is_empty() { return :play(:wait) }
-  :wait_for(count_named(words) else fail Confusion.bad_count)
+  count_at = words.find_where(is_telling) else return :play(:wait)
+  if words[..count_at].any(word => word[..] is "to" | "turn") { fail Confusion.bad_count }
+  :wait_for(count_named(words.filter(is_telling)) else fail Confusion.bad_count)
 }
 
 pub spec fn asks_to_quit(words: [Text]) -> Bool {
@@ -130,8 +134,9 @@ pub fn parse(line: Str, here: Place) -> Command {
   }
 
   words = all_words(line)
-  verb_at = words.find_where(word => not filler.has(word)) else fail Confusion.silence
-  rest = words[verb_at + 1..].filter(word => not filler.has(word))
+  verb_at = words.find_where(is_telling) else fail Confusion.silence
+  after_verb = words[verb_at + 1..]
+  rest = after_verb.filter(is_telling)
   match words[verb_at][..] {
     "eat" | "e" => {
       if rest.is_empty() { return :eat_something }
@@ -142,7 +147,7 @@ pub fn parse(line: Str, here: Place) -> Command {
       if destination.is_empty() { return :spill_somewhere }
       :play(:spill(place_named(destination) else fail Confusion.unknown_place))
     }
-    "wait" | "rise" | "w" | "z" => parse_wait(rest.filter(word => word != "next"))
+    "wait" | "rise" | "w" | "z" => parse_wait(after_verb.filter(word => word != "next"))
     "cling" | "hold" | "c" if keeps_to(here, rest) => :play(:cling)
     "cling" | "hold" | "c" => fail Confusion.unclear_cling
     "smear" | "dab" if keeps_to(here, rest) => :play(:smear)
