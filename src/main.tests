@@ -157,7 +157,7 @@ test "with a head start and no seed, it names a kitchen that plays the same agai
 const openings: List<Text> = [
   "You knock", "The night has", "Nothing is lost", "You can undo", "The race is over",
   "Your last chance", "You took back", "Your oldest", "The rye can't", "You oversleep",
-  "To leave a place", "That's beyond", "That's one turn", "You can wait",
+  "To leave a place", "That's beyond", "That's one turn", "You can wait", "  restart",
 ]
 
 fn check_night(options: Str, typed: Str, told: [Str], fingerprint: Str, separator: Str = ", ") {
@@ -432,5 +432,19 @@ test "a wait for a turn's number isn't a wait of that many turns" with scenarios
       "You knock the night back 1 turn, to 01:00.",
     ],
     "abe40949551ba5fb",
+  )
+}
+
+test "help doesn't promise to take back the turns that you slept through" with scenarios {
+  check_night(
+    "--seed 1 --head-start 3",
+    "help, eat oats, the restart, restart",
+    [
+      "You oversleep by 3 turns.",
+      "  restart      Take back every turn that you've played.",
+      "That's beyond a starter. Try EAT, WAIT, SPILL, CLING, SMEAR, SNIFF or HELP.",
+      "You knock the night back 1 turn, to 00:30.",
+    ],
+    "71197fa095219a8a",
   )
 }
