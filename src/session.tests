@@ -153,6 +153,18 @@ test "help lists the ways to take turns back" {
   expect report_after(["help"]).any(line => line.starts_with("  {verb} "))
 }
 
+test "a restart does what help says, with or without a head start" {
+  var session = Session.new(7, galley(), [])
+  slept = each(0, 1)
+  _ = session.begin(slept)
+  expect session.answer("help").has("  restart      Take back every turn that you've played.")
+
+  played = each(1, 3)
+  _ = session.answer("wait {played}")
+  expect session.answer("restart")[0]
+    == "You knock the night back {turns(played)}, to {clock(slept)}."
+}
+
 test "a loss names the last chance, and the move as a hint would spell it" {
   expect report_after(["z", "lick", "e the flour", "wait 36", "wait 36"]).last_items(5)[..3] == [
     "Your last chance was at 00:10, and your move was: eat flour.",
