@@ -41,7 +41,7 @@ pub const help: List<Text> = [
   "  listen       Where the warmth is going.",
   "  map          Every edge, snack and tin ahead, and the rye's route.",
   "  undo [N]     Take back your last line that spent time, or N turns.",
-  "  restart      Take back every turn.",
+  "  restart      Take back every turn that you've played.",
   "  rewind       Go back to your last chance of beating the rye.",
   "  look, hint, help, quit",
   "The strokes show the night so far: fat is rising, and dry is slumped.",
