@@ -1,3 +1,6 @@
+import random
+import ./fixtures { one_of }
+
 fn parse_in_jar(line: Str) -> Command { parse(line, :jar) }
 
 test "every move can be typed" (move: Move) { expect parse_in_jar(spelled(move)) == :play(move) }
@@ -84,4 +87,23 @@ test "a smear or a cling may name where you are as a spill would, but not by hal
 
 test "no line makes the parser panic" (line: Text, here: Place) {
   _ = parse(line, here) catch _ {}
+}
+
+// The claims about whole lines start from these words.
+test "capitals, spacing and the marks after a word don't change a line's words" (seed: u64) {
+  var rng = random.new(seed), line = ""
+  words = List.filled_by(rng.below(5), _ => one_of(edit rng, ["quit", "the", "undo", "3", "1.5"]))
+  for word in words {
+    line.add(one_of(edit rng, ["", " ", "\t"]))
+    line.add(one_of(edit rng, [word, word.upper_ascii()]))
+    line.add(one_of(edit rng, ["", ".", ",", "!", "...", "!!"]))
+    line.add(one_of(edit rng, [" ", "   ", "\t"]))
+  }
+
+  expect all_words(line) == words
+}
+
+test "a mark that stands alone is only let by in a smear or a cling" {
+  expect parse_in_jar("smear !") == :play(:smear) and parse_in_jar("cling , here") == :play(:cling)
+  expect parse_in_jar("{each("quit", "undo", "undo 2", "restart", "wait")} !") fails _
 }

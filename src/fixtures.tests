@@ -1,6 +1,7 @@
 // A small kitchen for tests. It's cool all night, apart from the cat's bed on the trolley, and she
 // prowls on turns 10 and 11.
 import codec
+import random
 import sha256 { sha256 }
 import ./heat { Cycle, Heat, Nap }
 import ./kitchen { Edge, Kitchen, Snack, Tin }
@@ -52,6 +53,10 @@ pub fn played(moves: [Move], start: Race = Race.start(), kitchen: Kitchen = gall
 }
 
 pub fn waits(count: Size) -> List<Move> { List.filled(count, Move.wait) }
+
+pub fn one_of(edit rng: random.Rng, words: [Text]) -> Text {
+  rng.choice(words) else panic("no words")
+}
 
 // All that there is in a kitchen, in a form that doesn't depend on the names of its fields.
 pub fn inventory(kitchen: Kitchen) -> List<Text> {

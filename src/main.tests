@@ -448,3 +448,26 @@ test "help doesn't promise to take back the turns that you slept through" with s
     "71197fa095219a8a",
   )
 }
+
+test "once the race is over, a refused undo is told the range, and the rest are too late"
+    with scenarios {
+  check_night(
+    "--seed 2",
+    "wait 36; to the exit; quit my turn; undo to turn 10; a turn, undo; a turn rewind; "
+      + "smear the larder; cling 2; wait to 5; undo 2 turns; quit the game",
+    [
+      "Your last chance was at 00:40, and your move was: wait.",
+      "The race is over. REWIND, UNDO, RESTART or QUIT.",
+      "The race is over. REWIND, UNDO, RESTART or QUIT.",
+      "You can undo from 1 to 36 turns.",
+      "You can undo from 1 to 36 turns.",
+      "The race is over. REWIND, UNDO, RESTART or QUIT.",
+      "The race is over. REWIND, UNDO, RESTART or QUIT.",
+      "The race is over. REWIND, UNDO, RESTART or QUIT.",
+      "The race is over. REWIND, UNDO, RESTART or QUIT.",
+      "You knock the night back 2 turns, to 02:30.",
+    ],
+    "45274b3e8d640b6b",
+    separator: "; ",
+  )
+}

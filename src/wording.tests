@@ -1,7 +1,7 @@
 // Lines that are made up of drawn words, and what a session does with them. The lists of words are
 // written out again here, so that a slip in the parser's own lists shows.
 import random
-import ./fixtures { galley }
+import ./fixtures { galley, one_of }
 import ./kitchen { Edge, Kitchen, Snack }
 import ./place { Place }
 import ./session { Session }
@@ -12,8 +12,6 @@ const small_words: List<Text> = [
 ]
 
 const things_at_hand: List<Text> = ["dab", "tin", "lid", "salt", "sugar", "edge", "here"]
-
-fn one_of(edit rng: random.Rng, words: [Text]) -> Text { rng.choice(words) else panic("no words") }
 
 fn a_few_of(edit rng: random.Rng, words: [Text]) -> List<Text> {
   List.filled_by(rng.below(4), _ => one_of(edit rng, words))

@@ -20,6 +20,19 @@ done
 test "$(grep -c "beyond a starter" answers)" = 2
 grep -q '^00:10 in your jar' answers
 
+# Lines of two million words are still read to their ends, and none of them takes a turn.
+long_line() { printf '%s ' "$1"; yes "$2" | head -n 2000000 | tr '\n' ' '; echo "$3"; }
+{
+  long_line quit the game
+  long_line undo turn 1
+  long_line wait for 'turn 5'
+  long_line smear jar larder
+  long_line cling j ar
+} > rambling
+"$PROGRAM" --seed 1 < rambling > answers
+test "$(grep -c -e 'by itself\.$' -e 'from 1 to 36 turns\.$' answers)" = 5
+test "$(tail -n 1 answers)" = 'rye ⠄⠄'
+
 # Input that can't be read, such as a folder, gives a message and exit code 2.
 status=0
 "$PROGRAM" --seed 1 < . > /dev/null 2> complaint || status=$?
