@@ -1,11 +1,7 @@
 # Notes
 
 ## Open questions about the spec
-- **What should a head start do in a kitchen that can't be won after it?** That's about one kitchen in
-  eight for `--head-start 3`, and one in three for 4, such as kitchen 17. The ticket doesn't say, and
-  rules 1, 8, 10 and 11 couldn't all hold. So there, and only there, you sleep for as long as still
-  leaves a win, and are told: "You oversleep by 2 turns. Any longer, and this kitchen couldn't be won."
-  Endings then give `--head-start 2`. Would you rather have it refused, or play the hopeless night?
+None.
 
 ## Rules that must always hold
 1. Every seeded kitchen can be won, and a seed always gives the same kitchen.
@@ -27,7 +23,7 @@
 14. A smear or a cling is never played for a line that names another place, or a number.
 
 ## Other rules that a player would notice
-The owner has settled these six:
+The owner has settled these seven:
 - The first arrival ends the race. Two on the same turn are baked as one loaf, which isn't a win.
 - Every move, waiting included, ferments the rye and every dab, wherever they are. Thinking, looking,
   sniffing and a command that's refused take no turn.
@@ -40,6 +36,9 @@ The owner has settled these six:
 - Small words count as other words, before the verb or after it, so that no turn goes back unasked.
   `undo to 10` and `a turn, undo` are told the range. `rewind a turn` and `the restart` are "beyond a
   starter".
+- A head start is cut short only where it would leave no win, as in kitchen 17. There you sleep for as
+  long as still leaves one, and are told: "You oversleep by 2 turns. Any longer, and this kitchen
+  couldn't be won." Endings then give `--head-start 2`.
 
 A head start:
 - `--head-start N` takes a whole number from 0 to 4, and 0 is the same as leaving it out. Anything else
