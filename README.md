@@ -49,6 +49,10 @@ These work after a loss, a dead heat or dawn too, when the game names your last 
 that you made then. A win ends the program, and says how many turns you took back. `hint` finds a win
 whenever there is one.
 
+Type those three with no other words, apart from `turn` or `turns` after N. Likewise, `quit` (or `exit`,
+or `q`) may only be followed by `game` or `the game`. N is always a count of turns, so `undo to 10` and
+`wait for turn 5` are refused.
+
 With `--head-start N`, from 0 to 4, you oversleep: you wait in your jar for the first N turns while the
 rye plays. Dawn is still at 06:00, and those turns can't be taken back. Every kitchen allows 2. About
 one in eight can't be won after 3, and one in three after 4, so there you wake at your last chance, and
@@ -82,10 +86,13 @@ Proved, of the night that you play:
 - The turns that you slept through are waits. No command takes one back, or counts it as taken back.
 - An allowed move takes one turn. `wait N` takes N, but stops as soon as your rise or the race ends.
   A refused move, nonsense and any command that only tells you something leave the race as it was.
-- Only `undo`, `restart` and `rewind` take turns back, and each goes as far as "How to play" says. Both
-  starters, food, dabs, tins and the strokes go back too, and every turn taken back is counted.
+- You give up the night exactly when a line's words are `quit`, `exit` or `q`, alone or followed by
+  just `game` or `the game`.
+- Turns only go back when a line's words are `undo`, `undo N`, `undo N turn`, `undo N turns`, `restart`
+  or `rewind`, and each goes as far as "How to play" says. Both starters, food, dabs, tins and the
+  strokes go back too, and every turn taken back is counted.
 - `rewind` goes to your exact last chance: some moves win from that turn, and none from any later one.
-- After a loss, a dead heat or dawn, only those three and `quit` change anything.
+- After a loss, a dead heat or dawn, only those lines change anything.
 - A bare `spill` tries the one edge that you'll be high enough for. With more or none, it takes no turn.
 - A sniff of a place, or of all dabs, has one line for each such dab, made from its owner, its place
   and its forecast. It says that there are none only if there are none.
@@ -94,8 +101,9 @@ Proved, of the night that you play:
 - Every report ends with the two strokes, painted from a true record of each starter on every turn.
 
 The proofs assume that memory, stack and time don't run out. These things are only tested:
-- **Understanding what you type,** both lines and options. The proofs start from the command that a
-  line was taken to mean, so they don't rule out a misread line taking turns back or quitting.
+- **Understanding what you type:** the options, splitting a line into words, and what those words mean
+  unless they quit or take turns back. Drawn lines test that a smear or a cling is refused if it names
+  another place or a number, and a wait if `to` or `turn` leads to its number.
 - **The words that you see.** That covers the opening, the news, the rye's remarks, `look`, `listen`,
   `map`, painting the strokes, and putting a forecast, a hint, your last chance or a count into words.
 - **That the rest never crashes or hangs.** That includes taking turns back, and the search for your
