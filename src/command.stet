@@ -37,7 +37,7 @@ pub type Confusion =
   | unclear_cling
   | unclear_smear
 
-// Words that make a command read better, but don't change it.
+// Words that make a command read better. Most commands ignore them.
 const filler: List<Text> = [
   "the", "a", "an", "some", "my", "your", "to", "on", "onto", "in", "into", "at", "over", "under",
   "for", "of", "turn", "turns", "around",
