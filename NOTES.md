@@ -66,8 +66,8 @@ Taking turns back:
 - No report takes more than a couple of seconds.
 
 Reading a line:
-- Capitals, spacing, and a `.`, `,` or `!` after a word don't matter. One that stands alone, as in
-  `quit !`, counts as a word that isn't understood, except in a smear or a cling.
+- Capitals, spacing, and a `.`, `,` or `!` after a word don't matter. With a space before the mark, as
+  in `quit !`, a quit, a wait or taking turns back is refused, but a smear or a cling is played.
 - The small words are the, a, an, some, my, your, to, on, onto, in, into, at, over, under, for, of, turn,
   turns and around. The verb is the first word that isn't one. They're ignored, except as follows.
 - Any quit that rule 12 doesn't list, such as `to the exit` or `quit my turn`, is told to type QUIT by

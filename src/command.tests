@@ -103,7 +103,7 @@ test "capitals, spacing and the marks after a word don't change a line's words" 
   expect all_words(line) == words
 }
 
-test "a mark that stands alone is only let by in a smear or a cling" {
+test "a mark that stands alone stops a quit, a wait or an undo, but not a smear or a cling" {
   expect parse_in_jar("smear !") == :play(:smear) and parse_in_jar("cling , here") == :play(:cling)
   expect parse_in_jar("{each("quit", "undo", "undo 2", "restart", "wait")} !") fails _
 }
