@@ -1,10 +1,36 @@
 // These tests run the real main on a simulated machine.
-import codec
-import sha256 { sha256 }
 import server/scenarios { run_command }
 import ./command { spelled }
 
+// The owner's cases, one to a file. To add one, put its transcript in that folder.
+const nights: [(Str, Str)] = embed "nights/"
+
 fn with_game(scene: fn()) { scenarios.run(main, autostart: false, scene) }
+
+// A transcript's first line is the command, and each line that begins with ">" is typed. The rest
+// is all that the game prints. A failure gives the place of the first line that differs.
+fn check_transcript(name: Str, transcript: Str) {
+  lines = transcript.split('\n').list()
+  options = lines[0].trim_prefix("$ tmp/main ")
+  typed = lines.filter_map(line => line.strip_prefix(">")).map(line => "{line.trim_prefix(" ")}\n")
+  with_game(() => {
+    run = run_command(options, input: typed.join(""))
+    expect run.exit_code == 0 and run.stderr == ""
+    var output = run.stdout.split('\n')
+    for at, line in lines {
+      if at == 0 or line.starts_with(">") { continue }
+      printed = output.next() else "(the output has ended)"
+      expect "{name}:{at + 1}: {printed}" == "{name}:{at + 1}: {line}"
+    }
+
+    expect output.next() is none
+  })
+}
+
+test "each of the owner's nights plays word for word" with scenarios {
+  (name, transcript) = each(nights)
+  check_transcript(name, transcript)
+}
 
 test "it plays until the input ends, and the last lines are the strokes" with scenarios {
   with_game(() => {
@@ -150,324 +176,4 @@ test "with a head start and no seed, it names a kitchen that plays the same agai
     expect unseeded.stdout.lines().has("--seed {seed} --head-start 4.")
     expect run_command("--seed {seed} --head-start 4", input: "quit\n") == unseeded
   })
-}
-
-// The rest are the owner's cases. Each lists the lines that begin in one of these ways, and has
-// a fingerprint of all that the owner expects it to print.
-const openings: List<Text> = [
-  "You knock", "The night has", "Nothing is lost", "You can undo", "The race is over",
-  "Your last chance", "You took back", "Your oldest", "The rye can't", "You oversleep",
-  "To leave a place", "That's beyond", "That's one turn", "You can wait", "  restart",
-]
-
-fn check_night(options: Str, typed: Str, told: [Str], fingerprint: Str, separator: Str = ", ") {
-  with_game(() => {
-    run = run_command(options, input: typed.replace(separator, "\n") + "\n")
-    expect run.exit_code == 0 and run.stderr == ""
-    expect run.stdout.lines().filter(line => openings.any(opening => line.starts_with(opening)))
-      == told
-    expect codec.hex(sha256(run.stdout)[..8]) == fingerprint
-  })
-}
-
-test "undo skips free and refused lines, and stops at midnight" with scenarios {
-  check_night(
-    "--seed 1",
-    "eat oats, wait, spill rack, sniff me, spill bowl, undo, spill rack, undo 2, undo, undo",
-    [
-      "You knock the night back 1 turn, to 00:20.",
-      "You knock the night back 2 turns, to 00:10.",
-      "You knock the night back 1 turn, to 00:00.",
-      "The night has only just begun.",
-    ],
-    "98b088b1740b8209",
-  )
-}
-
-test "undo N cuts a wait short, and a bad count is refused" with scenarios {
-  check_night(
-    "--seed 2",
-    "restart, rewind, wait 5, undo 3, eat crumbs, undo, undo, wait 2, undo 0, undo 37, undo"
-      + " 1.5, undo 36",
-    [
-      "The night has only just begun.",
-      "Nothing is lost yet.",
-      "You knock the night back 3 turns, to 00:20.",
-      "You knock the night back 1 turn, to 00:20.",
-      "You knock the night back 2 turns, to 00:00.",
-      "You can undo from 1 to 36 turns.",
-      "You can undo from 1 to 36 turns.",
-      "You can undo from 1 to 36 turns.",
-      "You knock the night back 2 turns, to 00:00.",
-    ],
-    "057da05916487638",
-  )
-}
-
-test "a loss can be rewound, restarted or quit" with scenarios {
-  check_night(
-    "--seed 2",
-    "wait 36, eat oats, hint, , rewind, rewind, wait 36, restart, quit, look",
-    [
-      "Your last chance was at 00:40, and your move was: wait.",
-      "The race is over. REWIND, UNDO, RESTART or QUIT.",
-      "The race is over. REWIND, UNDO, RESTART or QUIT.",
-      "The race is over. REWIND, UNDO, RESTART or QUIT.",
-      "You knock the night back 13 turns, to 00:40.",
-      "Nothing is lost yet.",
-      "Your last chance was at 00:40, and your move was: wait.",
-      "You knock the night back 17 turns, to 00:00.",
-    ],
-    "01897260114da460",
-  )
-}
-
-test "a hint gives up just after the last chance" with scenarios {
-  check_night(
-    "--seed 44",
-    "eat oats, wait, spill rack, eat oats, wait, cling, spill cupboard, eat oats, wait, "
-      + "spill larder, hint, eat jam, hint, wait, rewind, hint",
-    [
-      "Your oldest bubbles whisper: eat oats.",
-      "The rye can't be beaten from here. REWIND to your last chance.",
-      "You knock the night back 2 turns, to 01:40.",
-      "Your oldest bubbles whisper: eat oats.",
-    ],
-    "aaa6b025362652bf",
-  )
-}
-
-test "an undo puts the salt back in its tin" with scenarios {
-  check_night(
-    "--seed 481",
-    "eat oats, wait, spill rack, eat flour, eat oats, wait, wait, smear, cling, spill "
-      + "drainer, eat jam, wait 2, map, undo, sniff dabs, map, wait 2",
-    ["You knock the night back 2 turns, to 01:50."],
-    "ae407e185a3884c2",
-  )
-}
-
-test "a win counts the turns taken back from a dead heat" with scenarios {
-  check_night(
-    "--seed 26",
-    "eat oats, wait, spill rack, eat oats, wait, spill cupboard, eat crumbs, wait, spill "
-      + "larder, wait, eat oats, smear, eat dust, spill counter, eat jam, eat flour, wait 9, "
-      + "spill chair, spill bowl, undo, spill bowl, rewind, smear, spill chair, spill bowl, "
-      + "undo",
-    [
-      "Your last chance was at 03:10, and your move was: wait.",
-      "You knock the night back 1 turn, to 03:40.",
-      "Your last chance was at 03:10, and your move was: wait.",
-      "You knock the night back 4 turns, to 03:10.",
-      "You took back 5 turns.",
-    ],
-    "d8451349914977bc",
-  )
-}
-
-test "a win with no turns taken back has no count, and ends the program" with scenarios {
-  check_night(
-    "--seed 26",
-    "eat oats, wait, spill rack, eat oats, wait, spill cupboard, eat crumbs, wait, spill "
-      + "larder, wait, eat oats, smear, eat dust, spill counter, eat jam, eat flour, wait 3, "
-      + "smear, spill chair, spill bowl, undo",
-    [],
-    "66c668521b4c9e09",
-  )
-}
-
-test "you can quit after a dead heat" with scenarios {
-  check_night(
-    "--seed 26",
-    "eat oats, wait, spill rack, eat oats, wait, spill cupboard, eat crumbs, wait, spill "
-      + "larder, wait, eat oats, smear, eat dust, spill counter, eat jam, eat flour, wait 9, "
-      + "spill chair, spill bowl, quit",
-    ["Your last chance was at 03:10, and your move was: wait."],
-    "e9869cbac93e07b7",
-  )
-}
-
-test "you wake to the rye's head start, and quit gives both options" with scenarios {
-  check_night(
-    "--seed 1 --head-start 3",
-    "look, sniff, eat oats, quit",
-    ["You oversleep by 3 turns."],
-    "24502cbe44eb421c",
-  )
-}
-
-test "undo and restart stop at when you woke" with scenarios {
-  check_night(
-    "--seed 6 --head-start 1",
-    "undo, restart, undo 5, rewind, eat oats, wait, undo 36, undo",
-    [
-      "You oversleep by 1 turn.",
-      "The night has only just begun.",
-      "The night has only just begun.",
-      "The night has only just begun.",
-      "Nothing is lost yet.",
-      "You knock the night back 2 turns, to 00:10.",
-      "The night has only just begun.",
-    ],
-    "d66e2d593d2a1bf2",
-  )
-}
-
-test "a loss after a head start can be rewound, and then undone as far as waking" with scenarios {
-  check_night(
-    "--seed 3 --head-start 4",
-    "wait 36, look, rewind, undo, undo",
-    [
-      "You oversleep by 4 turns.",
-      "Your last chance was at 01:10, and your move was: wait.",
-      "The race is over. REWIND, UNDO, RESTART or QUIT.",
-      "You knock the night back 18 turns, to 01:10.",
-      "You knock the night back 3 turns, to 00:40.",
-      "The night has only just begun.",
-    ],
-    "1ccd295f2dd7a49b",
-  )
-}
-
-test "a win doesn't count the turns that you slept through" with scenarios {
-  check_night(
-    "--seed 2 --head-start 2",
-    "eat crumbs, wait, restart, eat crumbs, wait, eat oats, wait, spill rack, eat jam, "
-      + "wait, smear, spill sill, eat crumbs, eat flour, wait, wait, wait, wait, wait, wait, "
-      + "spill larder, eat oats, wait, wait, spill trolley, eat oats, wait, wait, spill bowl",
-    [
-      "You oversleep by 2 turns.",
-      "You knock the night back 2 turns, to 00:20.",
-      "You took back 2 turns.",
-    ],
-    "af588275d5bb67ed",
-  )
-}
-
-test "a head start of 0 is none" with scenarios {
-  check_night(
-    "--seed 5 --head-start 0",
-    "eat crumbs, undo, quit",
-    ["You knock the night back 1 turn, to 00:00."],
-    "1ae2513f4e130ed9",
-  )
-}
-
-test "a line that only mentions an exit doesn't end the night" with scenarios {
-  check_night(
-    "--seed 1",
-    "eat oats, to the exit, quit my turn, exit over, quit game turn, wait, Exit the game!, "
-      + "look",
-    [
-      "To leave a place, SPILL. To give up the night, type QUIT by itself.",
-      "To leave a place, SPILL. To give up the night, type QUIT by itself.",
-      "To leave a place, SPILL. To give up the night, type QUIT by itself.",
-      "To leave a place, SPILL. To give up the night, type QUIT by itself.",
-    ],
-    "ef3e3b7dd7b16251",
-  )
-}
-
-test "small words around an undo, a rewind or a restart take no turn back" with scenarios {
-  check_night(
-    "--seed 1",
-    "wait 12; undo to turn 10; undo to 10; undo turn 10; a turn, undo; the undo 2; "
-      + "a turn rewind; the restart; Undo 2 turns.; undo 1 turn; rewind!; q game; look",
-    [
-      "You can undo from 1 to 36 turns.",
-      "You can undo from 1 to 36 turns.",
-      "You can undo from 1 to 36 turns.",
-      "You can undo from 1 to 36 turns.",
-      "You can undo from 1 to 36 turns.",
-      "That's beyond a starter. Try EAT, WAIT, SPILL, CLING, SMEAR, SNIFF or HELP.",
-      "That's beyond a starter. Try EAT, WAIT, SPILL, CLING, SMEAR, SNIFF or HELP.",
-      "You knock the night back 2 turns, to 01:40.",
-      "You knock the night back 1 turn, to 01:30.",
-      "You knock the night back 4 turns, to 00:50.",
-    ],
-    "e070c7d3d374d711",
-    separator: "; ",
-  )
-}
-
-test "a smear that names another place, or a number, leaves no dab" with scenarios {
-  check_night(
-    "--seed 1",
-    "eat oats, wait, spill rack, smear the larder, smear here, eat flour, smear the larder, "
-      + "dab 2, smear a dab under the lid of the salt tin on the spice rack, sniff dabs",
-    [
-      "That's one turn at a time, and only where you are. Type SMEAR by itself.",
-      "That's one turn at a time, and only where you are. Type SMEAR by itself.",
-      "That's one turn at a time, and only where you are. Type SMEAR by itself.",
-    ],
-    "9b310f6f65289fbe",
-  )
-}
-
-test "a cling that names another place, or a number, takes no turn" with scenarios {
-  check_night(
-    "--seed 1",
-    "cling 2, eat oats, wait, cling 2, hold tight, cling to the rack, "
-      + "cling to the edge of my jar, hold on, cling here, undo",
-    [
-      "That's one turn at a time, and only where you are. Type CLING by itself.",
-      "That's one turn at a time, and only where you are. Type CLING by itself.",
-      "That's one turn at a time, and only where you are. Type CLING by itself.",
-      "That's one turn at a time, and only where you are. Type CLING by itself.",
-      "You knock the night back 1 turn, to 00:30.",
-    ],
-    "597196ef23e9ada7",
-  )
-}
-
-test "a wait for a turn's number isn't a wait of that many turns" with scenarios {
-  check_night(
-    "--seed 1",
-    "wait 2, wait for turn 5, wait to 5, z turn 5, wait for the next 3 turns, wait a turn, "
-      + "wait for 1 turn, undo",
-    [
-      "You can wait from 1 to 36 turns.",
-      "You can wait from 1 to 36 turns.",
-      "You can wait from 1 to 36 turns.",
-      "You knock the night back 1 turn, to 01:00.",
-    ],
-    "abe40949551ba5fb",
-  )
-}
-
-test "help doesn't promise to take back the turns that you slept through" with scenarios {
-  check_night(
-    "--seed 1 --head-start 3",
-    "help, eat oats, the restart, restart",
-    [
-      "You oversleep by 3 turns.",
-      "  restart      Take back every turn that you've played.",
-      "That's beyond a starter. Try EAT, WAIT, SPILL, CLING, SMEAR, SNIFF or HELP.",
-      "You knock the night back 1 turn, to 00:30.",
-    ],
-    "71197fa095219a8a",
-  )
-}
-
-test "once the race is over, a refused undo is told the range, and the rest are too late"
-    with scenarios {
-  check_night(
-    "--seed 2",
-    "wait 36; to the exit; quit my turn; undo to turn 10; a turn, undo; a turn rewind; "
-      + "smear the larder; cling 2; wait to 5; undo 2 turns; quit the game",
-    [
-      "Your last chance was at 00:40, and your move was: wait.",
-      "The race is over. REWIND, UNDO, RESTART or QUIT.",
-      "The race is over. REWIND, UNDO, RESTART or QUIT.",
-      "You can undo from 1 to 36 turns.",
-      "You can undo from 1 to 36 turns.",
-      "The race is over. REWIND, UNDO, RESTART or QUIT.",
-      "The race is over. REWIND, UNDO, RESTART or QUIT.",
-      "The race is over. REWIND, UNDO, RESTART or QUIT.",
-      "The race is over. REWIND, UNDO, RESTART or QUIT.",
-      "You knock the night back 2 turns, to 02:30.",
-    ],
-    "45274b3e8d640b6b",
-    separator: "; ",
-  )
 }
