@@ -120,11 +120,12 @@ test "with no seed it picks one, and says which" with scenarios {
   })
 }
 
-test "a bad seed is refused" with scenarios {
+test "a bad seed is refused by name" with scenarios {
   with_game(() => {
     for seed in ["rye", "-1", "18446744073709551616"] {
       run = run_command("--seed {seed}")
       expect run.exit_code == 2 and run.stdout == ""
+      expect run.stderr.lines()[0].contains("--seed")
     }
   })
 }
