@@ -92,7 +92,8 @@ test "no line makes the parser panic" (line: Text, here: Place) {
 // The claims about whole lines start from these words.
 test "capitals, spacing and the marks after a word don't change a line's words" (seed: u64) {
   var rng = random.new(seed), line = ""
-  words = List.filled_by(rng.below(5), _ => one_of(edit rng, ["quit", "the", "undo", "3", "1.5"]))
+  vocabulary: List<Text> = ["quit", "the", "undo", "3", "1.5"]
+  words = List.filled_by(rng.below(5), _ => one_of(edit rng, vocabulary))
   for word in words {
     line.add(one_of(edit rng, ["", " ", "\t"]))
     line.add(one_of(edit rng, [word, word.upper_ascii()]))

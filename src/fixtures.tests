@@ -45,6 +45,17 @@ pub fn galley() -> Kitchen {
   }
 }
 
+// The quickest way to beat the rye in the small kitchen.
+pub const quick_win: List<Move> = [
+  :eat(:crumbs),
+  :wait,
+  :spill(:rack),
+  :eat(:oats),
+  :wait,
+  :wait,
+  :spill(:bowl),
+]
+
 // Plays your moves while the rye waits.
 pub fn played(moves: [Move], start: Race = Race.start(), kitchen: Kitchen = galley()) -> Race {
   var race = start
@@ -54,8 +65,8 @@ pub fn played(moves: [Move], start: Race = Race.start(), kitchen: Kitchen = gall
 
 pub fn waits(count: Size) -> List<Move> { List.filled(count, Move.wait) }
 
-pub fn one_of(edit rng: random.Rng, words: [Text]) -> Text {
-  rng.choice(words) else panic("no words")
+pub fn one_of<T: Copy>(edit rng: random.Rng, choices: [T]) -> T {
+  rng.choice(choices) else panic("there's nothing to choose from")
 }
 
 // All that there is in a kitchen, in a form that doesn't depend on the names of its fields.

@@ -4,7 +4,7 @@
 import random
 import ./command { spelled }
 import ./draw { draw_kitchen }
-import ./fixtures { galley }
+import ./fixtures { galley, one_of }
 import ./kitchen { Food }
 import ./place { Place }
 import ./session { Session }
@@ -12,10 +12,10 @@ import ./session { Session }
 // Plays at random, with enough smears and spills that tins get popped. Most lines are refused.
 fn random_line(edit rng: random.Rng) -> Text {
   match rng.below(12) {
-    0..=2 => spelled(:eat(rng.choice(Food.all) else panic("there are foods")))
-    3..=8 => spelled(:spill(rng.choice(Place.all) else panic("there are places")))
+    0..=2 => spelled(:eat(one_of(edit rng, Food.all)))
+    3..=8 => spelled(:spill(one_of(edit rng, Place.all)))
     9 => "smear"
-    10 => rng.choice(["cling", "look", "map", "listen", "spill", "help"]) else panic("it has items")
+    10 => one_of(edit rng, ["cling", "look", "map", "listen", "spill", "help"])
     else => "wait"
   }
 }
@@ -86,7 +86,7 @@ test "sniffing a place gives just that place's share of a sniff of every dab" (s
   var session = new_session(edit rng)
   while session.is_racing() {
     everywhere = session.answer("sniff dabs").filter(line => line.contains(" smells of "))
-    place = rng.choice(Place.all) else panic("there are places")
+    place = one_of(edit rng, Place.all)
     here = everywhere.filter(line => line.contains("dab {place.located()} smells"))
     report = session.answer("sniff {place.name}")
     expect report[..report.size - 2]

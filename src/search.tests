@@ -1,15 +1,5 @@
-import ./fixtures { galley, played, waits }
+import ./fixtures { galley, played, quick_win, waits }
 import ./kitchen { Edge }
-
-const quick_win: List<Move> = [
-  :eat(:crumbs),
-  :wait,
-  :spill(:rack),
-  :eat(:oats),
-  :wait,
-  :wait,
-  :spill(:bowl),
-]
 
 test "the replay accepts a win, and nothing less or more" {
   expect wins(Race.start(), galley(), quick_win)

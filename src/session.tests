@@ -1,7 +1,9 @@
-import ./fixtures { galley }
+import ./fixtures { galley, quick_win }
+
+const winning_lines: List<Text> = quick_win.map(spelled)
 
 // Types the lines in the small test kitchen, and returns the last report.
-fn report_after(lines: [Str]) -> List<Text> {
+fn report_after(lines: [Text]) -> List<Text> {
   var session = Session.new(7, galley(), []), report = session.begin()
   for line in lines { report = session.answer(line) }
   report
@@ -80,13 +82,13 @@ test "a long wait stops at your peak, or when the race ends" {
 
 test "a win ends the session" {
   var session = Session.new(7, galley(), [])
-  for line in ["eat crumbs", "wait", "spill", "eat oats", "wait 2"] { _ = session.answer(line) }
+  for line in winning_lines[..winning_lines.size - 1] { _ = session.answer(line) }
   expect not session.is_over()
   expect session.answer("spill").join(" ").contains("YOU WIN") and session.is_over()
 }
 
 test "a dead heat isn't told as a win" {
-  report = report_after(["wait 2", "eat crumbs", "wait", "spill", "eat oats", "wait 2", "spill"])
+  report = report_after(["wait 2"] + winning_lines)
   expect report.join(" ").contains("A DEAD HEAT") and not report.join(" ").contains("YOU WIN")
 }
 
@@ -99,8 +101,7 @@ test "if nobody reaches the bowl, the night ends at dawn" {
 }
 
 test "hints lead to a win after a detour, and admit it when they can't" {
-  plan: List<Move> = [:eat(:crumbs), :wait, :spill(:rack), :eat(:oats), :wait, :wait, :spill(:bowl)]
-  var session = Session.new(7, galley(), plan)
+  var session = Session.new(7, galley(), quick_win)
   _ = session.answer("eat oats")
   while session.is_racing() {
     hint = session.answer("hint")[0]
@@ -132,7 +133,7 @@ test "the night goes back as far as midnight" {
 
 test "a rewind goes back to the last chance, which may be now" {
   // Your quickest way takes 7 turns and the rye's takes 9, so there's one to spare.
-  lost: List<Str> = ["wait 6", "rewind"]
+  lost: List<Text> = ["wait 6", "rewind"]
   expect report_after(lost)[0] == "You knock the night back 5 turns, to 00:10."
   expect report_after(lost + ["hint"])[0].starts_with("Your oldest bubbles whisper: ")
   expect report_after(lost + ["wait", "hint"])[0].starts_with("The rye can't be beaten")
@@ -141,11 +142,11 @@ test "a rewind goes back to the last chance, which may be now" {
 }
 
 test "a win counts every turn that was taken back, if any was" {
-  win: List<Str> = ["eat crumbs", "wait", "spill", "eat oats", "wait 2", "spill"]
-  expect not report_after(["undo"] + win).join(" ").contains("You took back")
-  expect report_after(["wait", "undo"] + win).last_items(4)[..2]
+  expect not report_after(["undo"] + winning_lines).join(" ").contains("You took back")
+  expect report_after(["wait", "undo"] + winning_lines).last_items(4)[..2]
     == ["You took back 1 turn.", "To play this kitchen again, use --seed 7."]
-  expect report_after(["wait 3", "undo 2", "wait 4", "restart"] + win).has("You took back 7 turns.")
+  expect report_after(["wait 3", "undo 2", "wait 4", "restart"] + winning_lines)
+    .has("You took back 7 turns.")
 }
 
 test "help lists the ways to take turns back" {

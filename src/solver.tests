@@ -1,7 +1,7 @@
 import random
 import ./deal { deal }
 import ./draw { draw_kitchen }
-import ./fixtures { galley, waits }
+import ./fixtures { galley, one_of, waits }
 import ./habit { play_turn }
 import ./kitchen { Edge, Food }
 import ./search { wins }
@@ -45,7 +45,7 @@ test "late in a close race, it agrees with playing out every list of moves" (see
     move = if rng.below(6) > 0 {
       habitual_move(race, kitchen, race.you)
     } else {
-      rng.choice(allowed_moves(race, kitchen)) else panic("waiting is always allowed")
+      one_of(edit rng, allowed_moves(race, kitchen))
     }
 
     races.push(play_turn(race, kitchen, move))

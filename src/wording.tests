@@ -47,7 +47,7 @@ fn check_refused(before: Session, line: Str, refusal: Str) {
 
 test "a smear or a cling is played just when the line keeps to where you are" (seed: u64) {
   var rng = random.new(seed)
-  here = rng.choice(Place.all.filter(place => place != :bowl)) else panic("there are places")
+  here = one_of(edit rng, Place.all.filter(place => place != :bowl))
   harmless = small_words + things_at_hand + names(here)
   strays: List<List<Text>> = [
     Place.all.filter(place => place != here).flat_map(names),
