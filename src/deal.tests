@@ -1,4 +1,4 @@
-import ./fixtures { fingerprint, inventory, waits }
+import ./fixtures { fingerprint, inventory, waits, with_rye_racing }
 import ./habit { habitual_move }
 
 test "each seed deals its own kitchen, the same every time, where the rye is a threat" {
@@ -21,7 +21,7 @@ test "a seed with no good draw gets the house kitchen, which can be won" {
 test "the first move that the opening suggests can still win" {
   // These seeds' first good-looking draws are traps.
   kitchen = deal(each(u64(60), 179, 209)).kitchen
-  expect find_win(play_turn(Race.start(), kitchen, :eat(:crumbs)), kitchen) is not none
+  expect find_win(with_rye_racing([:eat(:crumbs)], kitchen), kitchen) is not none
 }
 
 test "copying the rye's habits doesn't beat it" {
@@ -38,7 +38,7 @@ test "copying the rye's habits doesn't beat it" {
 test "there's still a win after two wasted turns" {
   // Seeds 1 and 2 first draw a kitchen with no turn to spare, and 14 and 24 a kitchen with one.
   kitchen = deal(each(u64(1), 2, 14, 24)).kitchen
-  late = play_turn(play_turn(Race.start(), kitchen, :wait), kitchen, :wait)
+  late = with_rye_racing(waits(2), kitchen)
   expect find_win(late, kitchen) is some(moves) and wins(Race.start(), kitchen, waits(2) + moves)
 }
 

@@ -1,12 +1,14 @@
-// A small kitchen for tests. It's cool all night, apart from the cat's bed on the trolley, and she
-// prowls on turns 10 and 11.
+// The kitchen and the helpers that the tests share.
 import codec
 import random
 import sha256 { sha256 }
+import ./habit { play_turn }
 import ./heat { Cycle, Heat, Nap }
 import ./kitchen { Edge, Kitchen, Snack, Tin }
 import ./race { Move, Race }
 
+// A small kitchen. It's cool all night, apart from the cat's bed on the trolley, and she prowls on
+// turns 10 and 11.
 pub fn galley() -> Kitchen {
   off = Cycle { starts: 0, stops: 0, cold: 0 }
   Kitchen {
@@ -57,9 +59,20 @@ pub const quick_win: List<Move> = [
 ]
 
 // Plays your moves while the rye waits.
-pub fn played(moves: [Move], start: Race = Race.start(), kitchen: Kitchen = galley()) -> Race {
+pub fn with_rye_waiting(
+  moves: [Move],
+  start: Race = Race.start(),
+  kitchen: Kitchen = galley(),
+) -> Race {
   var race = start
   for move in moves { race = race.after(kitchen, move, :wait) }
+  race
+}
+
+// Plays your moves from midnight while the rye plays its own, as in the game.
+pub fn with_rye_racing(moves: [Move], kitchen: Kitchen) -> Race {
+  var race = Race.start()
+  for move in moves { race = play_turn(race, kitchen, move) }
   race
 }
 

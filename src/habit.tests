@@ -1,5 +1,5 @@
 import ./dough { Dough }
-import ./fixtures { galley, played, waits }
+import ./fixtures { galley, waits, with_rye_waiting }
 
 // The rye's moves from here to the end, while you only wait.
 fn ryes_moves(start: Race, kitchen: Kitchen = galley()) -> List<Move> {
@@ -18,14 +18,14 @@ test "the rye eats just enough, and takes the easier way" {
 }
 
 test "the rye clings while the cat prowls" {
-  expect ryes_moves(played(waits(7)))[..6]
+  expect ryes_moves(with_rye_waiting(waits(7)))[..6]
     == [:eat(:oats), :wait, :wait, :cling, :cling, :spill(:cupboard)]
 }
 
 test "the rye goes round salt that has fallen, but doesn't foresee it" {
   kitchen = Kitchen { ..galley(), tins: [Tin { place: :jar, contents: :salt, target: :cupboard }] }
-  smeared = played([:eat(:oats), :smear], kitchen: kitchen)
-  salted = played(waits(6), smeared, kitchen)
+  smeared = with_rye_waiting([:eat(:oats), :smear], kitchen: kitchen)
+  salted = with_rye_waiting(waits(6), smeared, kitchen)
   expect route(smeared, kitchen, smeared.rye)?.edges.first()?.to == :cupboard
   expect route(salted, kitchen, salted.rye)?.edges.first()?.to == :sill
 }

@@ -1,13 +1,13 @@
 import ./dab { Dab }
 import ./dough { Dough }
-import ./fixtures { galley, played, waits }
+import ./fixtures { galley, waits, with_rye_waiting }
 import ./habit { play_turn }
 import ./heat { Cycle }
 import ./race { Starter }
 
 // The news of your move, after some earlier ones during which the rye has only waited.
 fn news(earlier: [Move], move: Move) -> List<Event> {
-  before = played(earlier)
+  before = with_rye_waiting(earlier)
   events(before, play_turn(before, galley(), move), galley(), move)
 }
 

@@ -1,8 +1,8 @@
-import ./fixtures { galley, played, waits }
+import ./fixtures { galley, waits, with_rye_waiting }
 import ./race { Move }
 
 fn scene_after(moves: [Move], kitchen: Kitchen = galley()) -> Scene {
-  scene_of(played(moves, kitchen: kitchen), kitchen)
+  scene_of(with_rye_waiting(moves, kitchen: kitchen), kitchen)
 }
 
 test "it matters what was eaten, but not in what order" {

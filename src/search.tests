@@ -1,4 +1,4 @@
-import ./fixtures { galley, played, quick_win, waits }
+import ./fixtures { galley, quick_win, waits, with_rye_waiting }
 import ./kitchen { Edge }
 
 test "the replay accepts a win, and nothing less or more" {
@@ -35,5 +35,5 @@ test "the search finds a win that needs the salt" {
 }
 
 test "the search gives up on a lost position" {
-  expect find_win(played(waits(3), Race { ..Race.start(), turn: 31 }), galley()) is none
+  expect find_win(with_rye_waiting(waits(3), Race { ..Race.start(), turn: 31 }), galley()) is none
 }

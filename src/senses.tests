@@ -1,10 +1,13 @@
 import ./command { parse }
-import ./fixtures { galley, played, waits }
+import ./fixtures { galley, waits, with_rye_waiting }
 import ./prose { puzzlement }
 
 test "a sniff follows a dab from the smear to the slump, from anywhere" {
-  left_behind = played([:eat(:oats), :smear, :spill(:rack)])
-  smelled = List.filled_by(7, count => sniff(played(waits(count), left_behind), galley(), :dabs)[0])
+  left_behind = with_rye_waiting([:eat(:oats), :smear, :spill(:rack)])
+  smelled = List.filled_by(
+    7,
+    count => sniff(with_rye_waiting(waits(count), left_behind), galley(), :dabs)[0],
+  )
   expect smelled == [
     "Your dab in your jar smells of wet flour. It peaks in 5 turns.",
     "Your dab in your jar smells of yogurt. It peaks in 4 turns.",
@@ -27,7 +30,7 @@ test "you can sniff the rye's dabs, one place, or everything" {
 }
 
 test "sniffing a place finds every dab there, whoever left it, and no others" {
-  var race = played([:eat(:flour), :smear] + waits(3) + [:spill(:shelf)])
+  var race = with_rye_waiting([:eat(:flour), :smear] + waits(3) + [:spill(:shelf)])
   race = race.after(galley(), :eat(:oats), :eat(:jam)).after(galley(), :smear, :wait)
   race = race.after(galley(), :wait, :smear)
   expect sniff(race, galley(), :dabs_in(:shelf)) == [
@@ -75,7 +78,7 @@ test "listening tells where the warmth is going" {
 }
 
 test "the map shows what's left, the tins and the rye's way" {
-  lines = map(played([:eat(:oats), :smear]), galley())
+  lines = map(with_rye_waiting([:eat(:oats), :smear]), galley())
   expect lines[..4] == [
     "     PLACE    WARMTH     FOOD              EDGES",
     "you  jar      cool       crumbs jam flour  rack 4, shelf 6",

@@ -1,16 +1,10 @@
 import random
 import ./deal { deal }
 import ./draw { draw_kitchen }
-import ./fixtures { galley, one_of, waits }
+import ./fixtures { galley, one_of, waits, with_rye_racing }
 import ./habit { play_turn }
 import ./kitchen { Edge, Food }
 import ./search { wins }
-
-fn race_after(kitchen: Kitchen, moves: [Move]) -> Race {
-  var race = Race.start()
-  for move in moves { race = play_turn(race, kitchen, move) }
-  race
-}
 
 fn allowed_moves(race: Race, kitchen: Kitchen) -> List<Move> {
   moves = Place.all.map(to => Move.spill(to))
@@ -27,15 +21,15 @@ fn can_be_won(race: Race, kitchen: Kitchen) -> Bool {
 
 test "it finds a win that the beam search misses" {
   kitchen = deal(51).kitchen
-  race = race_after(kitchen, [:eat(:oats), :wait, :spill(:rack), :eat(:oats)])
+  race = with_rye_racing([:eat(:oats), :wait, :spill(:rack), :eat(:oats)], kitchen)
   expect find_win(race, kitchen) is none
   expect solve(race, kitchen) is some(moves) and wins(race, kitchen, moves)
 }
 
 test "a dead heat isn't a win" {
   kitchen = Kitchen { ..galley(), tins: [] }
-  expect solve(race_after(kitchen, waits(1)), kitchen) is not none
-  expect solve(race_after(kitchen, waits(2)), kitchen) is none
+  expect solve(with_rye_racing(waits(1), kitchen), kitchen) is not none
+  expect solve(with_rye_racing(waits(2), kitchen), kitchen) is none
 }
 
 test "late in a close race, it agrees with playing out every list of moves" (seed: u64) {

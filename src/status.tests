@@ -1,6 +1,6 @@
 import ./dab { Dab }
 import ./dough { Dough }
-import ./fixtures { galley, played, waits }
+import ./fixtures { galley, waits, with_rye_waiting }
 import ./heat { Nap }
 import ./race { Move, Starter }
 
@@ -14,8 +14,10 @@ test "the status at midnight" {
 }
 
 test "your swelling, from a meal to the slump" {
-  described =
-    List.filled_by(4, count => swelling(played([Move.eat(:oats)] + waits(count)), galley(), :you))
+  described = List.filled_by(
+    4,
+    count => swelling(with_rye_waiting([Move.eat(:oats)] + waits(count)), galley(), :you),
+  )
   expect described == [
     "rising, 2 high, due to peak at 6 in 2 turns",
     "rising, 4 high, due to peak at 6 in 1 turn",
@@ -25,14 +27,15 @@ test "your swelling, from a meal to the slump" {
 }
 
 test "the forecast allows for salt that's about to fall, and for dawn" {
-  doomed = played([:eat(:flour), :smear] + waits(3) + [:spill(:shelf), :eat(:jam)])
+  doomed = with_rye_waiting([:eat(:flour), :smear] + waits(3) + [:spill(:shelf), :eat(:jam)])
   expect swelling(doomed, galley(), :you) == "rising, 5 high, due to peak at 4 in 5 turns"
-  expect swelling(played(waits(34) + [:eat(:jam)]), galley(), :you)
+  expect swelling(with_rye_waiting(waits(34) + [:eat(:jam)]), galley(), :you)
     == "rising, 2 high, too late to peak"
 }
 
 test "an edge says what's waiting on the far side" {
-  expect edge_list(played([:eat(:oats), :smear] + waits(6)), galley()) == "rack 4, shelf 6 (salted)"
+  expect edge_list(with_rye_waiting([:eat(:oats), :smear] + waits(6)), galley())
+    == "rack 4, shelf 6 (salted)"
 }
 
 test "the cat gives three turns' warning" {
@@ -54,7 +57,7 @@ fn in_hindsight(start: Race, racer: Racer) -> Text {
   var race = start
   while swelling(race, galley(), racer).starts_with("rising") {
     if race.turn == 36 { return "too late to peak" }
-    race = played([:wait], race)
+    race = with_rye_waiting([:wait], race)
   }
 
   outcome = match swelling(race, galley(), racer).words().list().map(word => word[..])[..] {
