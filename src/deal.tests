@@ -19,13 +19,14 @@ test "a seed with no good draw gets the house kitchen, which can be won" {
 }
 
 test "the first move that the opening suggests can still win" {
-  // These seeds' first good-looking draws are traps.
+  // Each of these seeds first draws a kitchen whose only fault is that no win is found after
+  // `eat crumbs`.
   kitchen = deal(each(u64(60), 179, 209)).kitchen
   expect find_win(with_rye_racing([:eat(:crumbs)], kitchen), kitchen) is not none
 }
 
 test "copying the rye's habits doesn't beat it" {
-  // These seeds each first draw a kitchen whose only fault is that it does.
+  // Each of these seeds first draws a kitchen whose only fault is that copying the rye wins.
   kitchen = deal(each(u64(0), 4, 13)).kitchen
   var race = Race.start()
   while race.ending() is none {

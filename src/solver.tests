@@ -13,7 +13,7 @@ fn allowed_moves(race: Race, kitchen: Kitchen) -> List<Move> {
   moves.filter(move => race.allows(kitchen, race.you, move))
 }
 
-// The plain version: it plays out every list of moves, and remembers nothing.
+// A slow model of the search, which plays out every list of moves and remembers nothing.
 fn can_be_won(race: Race, kitchen: Kitchen) -> Bool {
   if race.ending() is some(ending) { return ending == :won }
   allowed_moves(race, kitchen).any(move => can_be_won(play_turn(race, kitchen, move), kitchen))

@@ -4,7 +4,8 @@ import os
 import resource
 import subprocess
 
-# This covers a whole run, dealing included. It's processor time, since other scripts run alongside.
+# The limit covers a whole run, dealing included. It's in processor time, since other scripts run
+# alongside.
 COUPLE_OF_SECONDS = 3
 
 
@@ -26,8 +27,9 @@ def check(seed, lines, expected, options=()):
     assert seconds <= COUPLE_OF_SECONDS, f"kitchen {seed} took {seconds:.1f} s over {lines}"
 
 
-# Of the first 6,000 kitchens, these take the longest search after a night of waiting. Each has the
-# last turn that can be won from, which a separate program worked out.
+# Of the first 6,000 kitchens, these take the longest search after a night of waiting. Each seed is
+# paired with the most turns that you can wait there and still win. Those counts were worked out
+# without this program, so don't update them from its answers.
 for seed, turn in [(5703, 8), (2786, 4), (1840, 8), (4757, 3)]:
     clock = f"{turn // 6:02}:{turn % 6}0"
     check(seed, ["wait 36"], f"Your last chance was at {clock}, and your move was: wait.")
