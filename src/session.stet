@@ -1,6 +1,4 @@
 // One night's play: it takes each line that the player types, and returns the report.
-import unicode/wrapping
-import ./brush { stroke }
 import ./command {
   Command, Confusion, TurnCount, all_words, asks_to_go_back, asks_to_quit, parse, spelled,
 }
@@ -8,6 +6,7 @@ import ./dough { Dough }
 import ./habit { is_turn, play_turn, replay }
 import ./heckler { Heckler }
 import ./kitchen { Kitchen }
+import ./layout { ends_with_strokes, laid_out }
 import ./news { Event, events }
 import ./night { HeadStart, Turn, clock, turns }
 import ./prose
@@ -17,7 +16,6 @@ import ./senses
 import ./solver { can_win_after, fair_head_start, is_last_chance, last_chance, solve }
 import ./status { edge_list, food_list, status }
 
-const line_width = 79
 const no_hint = "The rye can't be beaten from here. REWIND to your last chance."
 const too_late = "The race is over. REWIND, UNDO, RESTART or QUIT."
 
@@ -112,7 +110,7 @@ fn works_after_the_race(command: Command) -> Bool {
 // Plays the rye's head start, if it has one, and returns the opening report.
 pub fn Session.begin(edit self, head_start: HeadStart = 0) -> List<Text> {
   require @race.turn == 0
-  claim @ends_with_strokes(result)
+  claim ends_with_strokes(result, @your_history, @ryes_history)
 
   // You sleep through as much of the head start as leaves a win, and never wake to a lost race.
   claim @race.turn == @slept
@@ -130,7 +128,7 @@ pub fn Session.begin(edit self, head_start: HeadStart = 0) -> List<Text> {
 pub fn Session.answer(edit self, line: Str) -> List<Text> {
   require not @is_over()
   spec here = (old @race).you.place
-  claim @ends_with_strokes(result)
+  claim ends_with_strokes(result, @your_history, @ryes_history)
 
   // You only lose the night, or any turn of it, when the whole line says so.
   claim @has_quit == asks_to_quit(all_words(line))
@@ -175,17 +173,9 @@ fn Session.puzzlement(self, confusion: Confusion) -> Text {
 }
 
 fn Session.report(self, paragraphs: [Text]) -> List<Text> {
-  claim @ends_with_strokes(result)
+  claim ends_with_strokes(result, @your_history, @ryes_history)
 
-  paragraphs.flat_map(wrapped) + [labeled("you", @your_history), labeled("rye", @ryes_history)]
-}
-
-fn labeled(name: Str, history: [Dough]) -> Text { "{name} {stroke(history)}" }
-
-spec fn Session.ends_with_strokes(self, lines: [Text]) -> Bool {
-  lines.size >= 2
-    and lines[lines.size - 2] == labeled("you", @your_history)
-    and lines[lines.size - 1] == labeled("rye", @ryes_history)
+  laid_out(paragraphs, @your_history, @ryes_history)
 }
 
 spec fn Session.has_obeyed(self, before: Session, command: Command) -> Bool {
@@ -241,12 +231,6 @@ spec fn Session.is_back_at(self, before: Session, turn: Int) -> Bool {
   0 <= turn < before.race.turn
     and @moves == before.moves[..turn]
     and @line_starts == before.line_starts[..turn]
-}
-
-// A line that fits is left alone, so that columns keep their spacing.
-fn wrapped(paragraph: Text) -> List<Text> {
-  if paragraph.char_count() <= line_width { return [paragraph] }
-  wrapping.at_spaces(paragraph, F64(line_width), word => F64(word.char_count()))
 }
 
 fn Session.obey(edit self, command: Command) -> List<Text> {
