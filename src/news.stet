@@ -96,7 +96,12 @@ table eating(food: Food) -> Str {
   :flour  => "You wallow in the flour. This will take a while."
 }
 
-pub fn Event.told(self) -> Text {
+pub fn story(happened: [Event]) -> Text {
+  if happened.is_empty() { return "You wait. Bubbles tick." }
+  happened.map(event => event.told()).join(" ")
+}
+
+fn Event.told(self) -> Text {
   match self {
     :ate(:you, food) => eating(food)
     :ate(:rye, food) => "The rye eats {if food == :dust { "dust" } else { "the {food.name}" }}."

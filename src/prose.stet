@@ -1,9 +1,9 @@
-// The game's set pieces: its opening, its help, its refusals and its endings.
-import ./command { Confusion }
+// The game's set pieces: its opening, its help and hints, its refusals and its endings.
+import ./command { Confusion, spelled }
 import ./dough { max_height }
 import ./kitchen { Kitchen }
-import ./night { HeadStart, turns }
-import ./race { Ending, Race, Refusal }
+import ./night { HeadStart, Turn, clock, turns }
+import ./race { Ending, Move, Race, Refusal }
 import ./status { edge_list, food_list }
 
 pub fn opening(seed: u64, slept: HeadStart) -> List<Text> {
@@ -47,6 +47,25 @@ pub const help: List<Text> = [
   "The strokes show the night so far: fat is rising, and dry is slumped.",
 ]
 
+pub fn whisper(move: Move) -> Text { "Your oldest bubbles whisper: {spelled(move)}." }
+
+pub fn knocking_back(count: Int, turn: Turn) -> Text {
+  "You knock the night back {turns(count)}, to {clock(turn)}."
+}
+
+pub const no_hint = "The rye can't be beaten from here. REWIND to your last chance."
+pub const nothing_to_undo = "The night has only just begun."
+pub const nothing_to_rewind = "Nothing is lost yet."
+pub const too_late = "The race is over. REWIND, UNDO, RESTART or QUIT."
+
+pub fn which_food(race: Race, kitchen: Kitchen) -> Text {
+  "Eat what? There's {food_list(race, kitchen)}."
+}
+
+pub fn which_edge(race: Race, kitchen: Kitchen) -> Text {
+  "Spill where? The edges are {edge_list(race, kitchen)}."
+}
+
 pub table puzzlement(confusion: Confusion) -> Str {
   :silence         => "The fridge hums. To let a turn pass, WAIT."
   :unknown_verb    => "That's beyond a starter. Try EAT, WAIT, SPILL, CLING, SMEAR, SNIFF or HELP."
@@ -78,8 +97,8 @@ pub fn objection(refusal: Refusal, race: Race, kitchen: Kitchen) -> Text {
   }
 }
 
-pub fn finale(ending: Ending) -> Text {
-  match ending {
+pub fn finale(ending: Ending, turn: Turn) -> List<Text> {
+  fate = match ending {
     :won => "The bowl is wide and cool and all yours. At dawn come hands, and flour, and a great "
       + "heat. You come out singing, with a magnificent ear. YOU WIN."
     :lost => "The rye spreads itself across the bowl. At dawn it becomes something dense with "
@@ -90,4 +109,28 @@ pub fn finale(ending: Ending) -> Text {
     :sunrise => "The light clicks on. The baker looks at the empty bowl, then at the state of the "
       + "kitchen, and goes out for a baguette. NOBODY IS BAKED."
   }
+
+  ["", "{clock(turn)} {fate}"]
+}
+
+// Follows a win.
+pub fn tally(taken_back: Size) -> List<Text> {
+  if taken_back == 0 { [] } else { ["You took back {turns(taken_back)}."] }
+}
+
+// Follows any other ending.
+pub fn missed_chance(turn: Turn, move: Move) -> List<Text> {
+  [
+    "Your last chance was at {clock(turn)}, and your move was: {spelled(move)}.",
+    "REWIND to it, or UNDO, RESTART or QUIT.",
+  ]
+}
+
+pub fn farewell(seed: u64, slept: HeadStart) -> Text {
+  "You settle where you are, and form a crust. {replay_note(seed, slept)}"
+}
+
+pub fn replay_note(seed: u64, slept: HeadStart) -> Text {
+  head_start = if slept == 0 { "" } else { " --head-start {slept}" }
+  "To play this kitchen again, use --seed {seed}{head_start}."
 }

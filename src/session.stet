@@ -1,23 +1,19 @@
-// One night's play: it takes each line that the player types, and returns the report.
-import ./command {
-  Command, Confusion, TurnCount, all_words, asks_to_go_back, asks_to_quit, parse, spelled,
-}
+// One night's play: it takes each line that the player types, keeps the night's state, and chooses
+// what to report. The words of a report come from other modules.
+import ./command { Command, Confusion, TurnCount, all_words, asks_to_go_back, asks_to_quit, parse }
 import ./dough { Dough }
 import ./habit { is_turn, play_turn, replay }
 import ./heckler { Heckler }
 import ./kitchen { Kitchen }
 import ./layout { ends_with_strokes, laid_out }
-import ./news { Event, events }
-import ./night { HeadStart, Turn, clock, turns }
+import ./news { Event, events, story }
+import ./night { HeadStart, Turn }
 import ./prose
 import ./race { Ending, Move, Race }
 import ./search { is_lost, is_win }
 import ./senses
 import ./solver { can_win_after, fair_head_start, is_last_chance, last_chance, solve }
-import ./status { edge_list, food_list, status }
-
-const no_hint = "The rye can't be beaten from here. REWIND to your last chance."
-const too_late = "The race is over. REWIND, UNDO, RESTART or QUIT."
+import ./status { status }
 
 pub type Session {
   seed: u64,
@@ -107,6 +103,10 @@ fn works_after_the_race(command: Command) -> Bool {
   command is :undo_line | :undo_turns(_) | :restart | :rewind | :help | :quit
 }
 
+// `undo` still works then, so it helps to be told its range. Being told that the race is over would
+// only suggest the UNDO that you've just tried.
+fn is_explained_after_the_race(confusion: Confusion) -> Bool { confusion == :bad_undo_count }
+
 // Plays the rye's head start, if it has one, and returns the opening report.
 pub fn Session.begin(edit self, head_start: HeadStart = 0) -> List<Text> {
   require @race.turn == 0
@@ -141,7 +141,7 @@ pub fn Session.answer(edit self, line: Str) -> List<Text> {
         or command is :undo_line | :undo_turns(_) | :restart | :rewind | :help | :quit {
       @has_obeyed(old self, command)
     } else {
-      identical(self, old self) and result == @report([too_late])
+      identical(self, old self) and result == @report([prose.too_late])
     }
   }
 
@@ -151,7 +151,8 @@ pub fn Session.answer(edit self, line: Str) -> List<Text> {
   }
 
   claim if @is_racing() and parse(line, here) returns :hint {
-    result == @report([if @plan.first() is some(move) { whisper(move) } else { no_hint }])
+    result
+      == @report([if @plan.first() is some(move) { prose.whisper(move) } else { prose.no_hint }])
   }
 
   // A hint gives up just when no win exists.
@@ -160,16 +161,16 @@ pub fn Session.answer(edit self, line: Str) -> List<Text> {
   }
 
   command = parse(line, @race.you.place) catch confusion {
-    return @report([@puzzlement(confusion)])
+    if not @is_racing() and not is_explained_after_the_race(confusion) {
+      return @report([prose.too_late])
+    }
+
+    return @report([prose.puzzlement(confusion)])
   }
 
-  if not @is_racing() and not works_after_the_race(command) { return @report([too_late]) }
+  if not @is_racing() and not works_after_the_race(command) { return @report([prose.too_late]) }
   paragraphs = @obey(command)
   @report(paragraphs)
-}
-
-fn Session.puzzlement(self, confusion: Confusion) -> Text {
-  if @is_racing() or confusion == :bad_undo_count { prose.puzzlement(confusion) } else { too_late }
 }
 
 fn Session.report(self, paragraphs: [Text]) -> List<Text> {
@@ -239,7 +240,7 @@ fn Session.obey(edit self, command: Command) -> List<Text> {
   match command {
     :play(move) => @attempt(move)
     :wait_for(count) => @wait_for(count)
-    :eat_something => ["Eat what? There's {food_list(@race, @kitchen)}."]
+    :eat_something => [prose.which_food(@race, @kitchen)]
     :spill_somewhere => @spill_somewhere()
     :sniff(subject) => senses.sniff(@race, @kitchen, subject)
     :look => status(@race, @kitchen)
@@ -253,7 +254,7 @@ fn Session.obey(edit self, command: Command) -> List<Text> {
     :rewind => @rewind()
     :quit => {
       @has_quit = true
-      ["You settle where you are, and form a crust. {@replay_note()}"]
+      [prose.farewell(@seed, @slept)]
     }
   }
 }
@@ -267,11 +268,12 @@ fn Session.attempt(edit self, move: Move) -> List<Text> {
   @tell(happened)
 }
 
-// A bare `spill` takes the one edge that you'll be high enough for, and otherwise asks.
+// A bare `spill` tries the one edge that you'll be high enough for, and otherwise asks. A lone edge
+// is tried even when it's too high, since there's nothing to ask, and its refusal gives the height.
 fn Session.spill_somewhere(edit self) -> List<Text> {
   edges = @kitchen.edges_from(@race.you.place)
   in_reach = edges.filter(edge => edges.size == 1 or edge.rim <= @race.you.dough.peak_height())
-  [only] = in_reach else return ["Spill where? The edges are {edge_list(@race, @kitchen)}."]
+  [only] = in_reach else return [prose.which_edge(@race, @kitchen)]
   @attempt(:spill(only.to))
 }
 
@@ -313,41 +315,33 @@ fn Session.play(edit self, move: Move, line_start: Turn) -> List<Event> {
 }
 
 fn Session.tell(edit self, happened: [Event]) -> List<Text> {
-  story = if happened.is_empty() {
-    "You wait. Bubbles tick."
-  } else {
-    happened.map(event => event.told()).join(" ")
-  }
-
-  var paragraphs: List<Text> = [story]
+  var paragraphs: List<Text> = [story(happened)]
   if @heckler.remark(happened, @race) is some(remark) { paragraphs.push(remark) }
   ending = @race.ending() else return paragraphs + status(@race, @kitchen)
-  paragraphs.append(["", "{clock(@race.turn)} {prose.finale(ending)}"])
-  paragraphs + @postscript(ending) + [@replay_note()]
+  paragraphs + @closing(ending)
 }
 
-fn Session.postscript(self, ending: Ending) -> List<Text> {
-  if ending == :won {
-    return if @taken_back == 0 { [] } else { ["You took back {turns(@taken_back)}."] }
+fn Session.closing(self, ending: Ending) -> List<Text> {
+  postscript = if ending == :won {
+    prose.tally(@taken_back)
+  } else {
+    turn = last_chance(@kitchen, @moves)
+    prose.missed_chance(turn, @moves[turn])
   }
 
-  turn = last_chance(@kitchen, @moves)
-  [
-    "Your last chance was at {clock(turn)}, and your move was: {spelled(@moves[turn])}.",
-    "REWIND to it, or UNDO, RESTART or QUIT.",
-  ]
+  prose.finale(ending, @race.turn) + postscript + [prose.replay_note(@seed, @slept)]
 }
 
 // Goes no further back than when you woke.
 fn Session.undo_to(edit self, turn: Turn) -> List<Text> {
-  if @race.turn == @slept { return ["The night has only just begun."] }
+  if @race.turn == @slept { return [prose.nothing_to_undo] }
   @knock_back(max(turn, @slept))
 }
 
 // You wake with a win still to be had, so your last chance is never in your sleep.
 fn Session.rewind(edit self) -> List<Text> {
   turn = last_chance(@kitchen, @moves)
-  if turn == @race.turn { ["Nothing is lost yet."] } else { @knock_back(turn) }
+  if turn == @race.turn { [prose.nothing_to_rewind] } else { @knock_back(turn) }
 }
 
 // Plays the lines that stand in a new session, so that nothing is left of the others. It has to go
@@ -371,21 +365,19 @@ fn Session.knock_back(edit self, turn: Turn) -> List<Text> {
 
   count = @race.turn - turn
   self = Session { ..earlier, slept: @slept, taken_back: @taken_back + count, has_quit: @has_quit }
-  ["You knock the night back {turns(count)}, to {clock(turn)}."] + status(@race, @kitchen)
+  [prose.knocking_back(count, turn)] + status(@race, @kitchen)
 }
 
 fn Session.hint(edit self) -> Text {
-  claim if @plan.first() is some(move) { result == whisper(move) } else { result == no_hint }
+  claim if @plan.first() is some(move) {
+    result == prose.whisper(move)
+  } else {
+    result == prose.no_hint
+  }
+
   claim if @is_racing() { @plan.is_empty() == is_lost(@race, @kitchen) }
 
   if @plan.is_empty() { @plan = solve(@race, @kitchen) else [] }
-  move = @plan.first() else return no_hint
-  whisper(move)
-}
-
-fn whisper(move: Move) -> Text { "Your oldest bubbles whisper: {spelled(move)}." }
-
-fn Session.replay_note(self) -> Text {
-  head_start = if @slept == 0 { "" } else { " --head-start {@slept}" }
-  "To play this kitchen again, use --seed {@seed}{head_start}."
+  move = @plan.first() else return prose.no_hint
+  prose.whisper(move)
 }

@@ -1,4 +1,6 @@
+import ./command { spelled }
 import ./fixtures { galley, quick_win }
+import ./night { clock, turns }
 
 const winning_lines: List<Text> = quick_win.map(spelled)
 
