@@ -1,12 +1,13 @@
 // Turns a seed into a kitchen that can be won.
 import random
 import ./draw { draw_kitchen }
+import ./exact_search { fair_head_start }
 import ./habit { play_turn }
 import ./kitchen { Kitchen }
 import ./night { HeadStart, Turn, dawn }
 import ./race { Ending, Move, Race }
-import ./search { ending_if_copied, find_win, habit_wins, is_lost, is_win, wins }
-import ./solver { can_win_after, fair_head_start }
+import ./rough_search { ending_if_copied, find_win, habit_wins }
+import ./winning { can_win_after, is_lost, is_win }
 
 // About one drawn kitchen in three makes a good race, so it's very rare for all of these to fail.
 const draws_per_seed = 64

@@ -1,5 +1,6 @@
 import ./fixtures { fingerprint, inventory, waits, with_rye_racing }
 import ./habit { habitual_move }
+import ./winning { wins }
 
 test "each seed deals its own kitchen, the same every time, where the rye is a threat" {
   set_time_limit(120s)

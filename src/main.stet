@@ -2,9 +2,9 @@
 import cli
 import io
 import ./deal { deal, turns_to_spare }
+import ./exact_search { fair_head_start }
 import ./night { HeadStart }
 import ./session { Session }
-import ./solver { fair_head_start }
 
 // A seed that's picked for you is kept short enough to remember.
 const random_seeds = 100_000

@@ -142,6 +142,14 @@ pub fn Race.allows(self, kitchen: Kitchen, starter: Starter, move: Move) -> Bool
   @refusal(kitchen, starter, move) is none
 }
 
+pub fn your_moves(race: Race, kitchen: Kitchen) -> List<Move> {
+  claim every move: Move { result.has(move) == race.allows(kitchen, race.you, move) }
+
+  spills = kitchen.edges_from(race.you.place).map(edge => Move.spill(edge.to))
+  meals = Food.all.map(food => Move.eat(food))
+  (spills + [:wait, :cling] + meals + [:smear]).filter(move => race.allows(kitchen, race.you, move))
+}
+
 // The starter as it is once it has spent this turn on the move.
 fn Race.moved(self, kitchen: Kitchen, starter: Starter, move: Move) -> Starter {
   require @allows(kitchen, starter, move)

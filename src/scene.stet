@@ -8,7 +8,7 @@ import ./kitchen { Contents, Food, Kitchen, Snack }
 import ./night { Turn }
 import ./place { Place }
 import ./race { Grip, Move, Race, Starter }
-import ./search { is_lost, is_win }
+import ./winning { is_lost, is_win }
 
 // The food that's left in the ripest dab under a tin's lid, or `unlit` if there's no dab.
 type Fuse = Int where 0 <= it <= unlit

@@ -2,6 +2,7 @@
 // what to report. The words of a report come from other modules.
 import ./command { Command, Confusion, TurnCount, all_words, asks_to_go_back, asks_to_quit, parse }
 import ./dough { Dough }
+import ./exact_search { fair_head_start, last_chance, solve }
 import ./habit { is_turn, play_turn, replay }
 import ./heckler { Heckler }
 import ./kitchen { Kitchen }
@@ -10,10 +11,9 @@ import ./news { Event, events, story }
 import ./night { HeadStart, Turn }
 import ./prose
 import ./race { Ending, Move, Race }
-import ./search { is_lost, is_win }
 import ./senses
-import ./solver { can_win_after, fair_head_start, is_last_chance, last_chance, solve }
 import ./status { status }
+import ./winning { can_win_after, is_last_chance, is_lost, is_win }
 
 pub type Session {
   seed: u64,

@@ -59,14 +59,14 @@ for seed in [*range(100), 2**64 - 1]:
     hints_win(seed, "look")
 
 # Once you stray from that win a hint has to search, which is slower, so fewer kitchens are tried.
-# In kitchens 31, 34 and 134, the beam search misses the win that's left after one wait.
+# In kitchens 31, 34 and 134, the rough search misses the win that's left after one wait.
 for seed in [*range(5), 31, 34, 134]:
     # Every kitchen is dealt with a win after each of these.
     for opening in ["wait", "wait 2", "eat crumbs"]:
         hints_win(seed, opening)
     waiting_brings_no_hint_back(seed)
 
-# The beam search misses the win in mid-race here, so these hints come from trying every move.
+# The rough search misses the win in mid-race here, so these hints come from trying every move.
 hints_win(51, "eat oats, wait, spill rack, eat oats")
 
 # There's a win from waking, even in kitchens such as 5 and 17, which are lost after four waits.

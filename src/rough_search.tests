@@ -1,20 +1,6 @@
 import ./fixtures { galley, quick_win, waits, with_rye_waiting }
 import ./kitchen { Edge }
 
-test "the replay accepts a win, and nothing less or more" {
-  expect wins(Race.start(), galley(), quick_win)
-  expect not wins(Race.start(), galley(), [])
-  expect not wins(Race.start(), galley(), quick_win[..6])
-  expect not wins(Race.start(), galley(), quick_win + [:wait])
-  expect not wins(Race.start(), galley(), [:spill(:rack), :spill(:bowl)])
-}
-
-test "the replay rejects a dead heat and a loss" {
-  expect wins(Race.start(), galley(), waits(1) + quick_win)
-  expect not wins(Race.start(), galley(), waits(2) + quick_win)
-  expect not wins(Race.start(), galley(), waits(9))
-}
-
 test "the search finds a shortest win in a small kitchen" {
   expect find_win(Race.start(), galley())?.size == 7
 }

@@ -1,9 +1,11 @@
-// Looks for a quick way to beat the rye. It's a beam search, so it can miss a win that exists.
-// Dealing goes by what it finds, so a better search here would give seeds other kitchens.
+// Looks for a quick way to beat the rye. It's a beam search, so it can miss a win that exists,
+// which exact_search.stet never does. Dealing goes by what this one finds, so a better search here
+// would give seeds other kitchens.
 import ./habit { habitual_move, play_turn, replay, route }
-import ./kitchen { Food, Kitchen }
+import ./kitchen { Kitchen }
 import ./night { dawn }
-import ./race { Ending, Move, Race }
+import ./race { Ending, Move, Race, your_moves }
+import ./winning { a_replay_keeps_a_win, is_win, wins }
 
 // How many lines of play are kept from one turn to the next.
 const beam_width = 8
@@ -13,54 +15,6 @@ data Line { moves: List<Move>, race: Race }
 
 // A line, and how it ends if you play the rest of it as the rye would.
 data Prospect { line: Line, finish: Line }
-
-// Whether these moves are all allowed, and the last of them wins.
-pub spec fn is_win(race: Race, kitchen: Kitchen, moves: [Move]) -> Bool {
-  first = moves.first() else return race.ending() == :won
-  race.ending() is none
-    and race.allows(kitchen, race.you, first)
-    and is_win(play_turn(race, kitchen, first), kitchen, moves[1..])
-}
-
-// Whether no list of moves at all wins from here.
-pub spec fn is_lost(race: Race, kitchen: Kitchen) -> Bool {
-  every moves: List<Move> { not is_win(race, kitchen, moves) }
-}
-
-proof fn a_replay_keeps_a_win(start: Race, kitchen: Kitchen, moves: [Move], rest: [Move]) {
-  claim if replay(start, kitchen, moves) is some(race) and is_win(race, kitchen, rest) {
-    is_win(start, kitchen, moves + rest)
-  }
-
-  if moves.last() is some(last) {
-    a_replay_keeps_a_win(start, kitchen, moves[..moves.size - 1], [last] + rest)
-  }
-}
-
-pub fn wins(start: Race, kitchen: Kitchen, moves: [Move]) -> Bool {
-  claim never panics
-  claim terminates
-  claim result == is_win(start, kitchen, moves)
-
-  var race = start
-  for at, move in moves {
-    // The moves that are left win from here just if all of them win from the start.
-    invariant is_win(race, kitchen, moves[at..]) == is_win(start, kitchen, moves)
-
-    if race.ending() is not none or not race.allows(kitchen, race.you, move) { return false }
-    race = play_turn(race, kitchen, move)
-  }
-
-  race.ending() == :won
-}
-
-pub fn your_moves(race: Race, kitchen: Kitchen) -> List<Move> {
-  claim every move: Move { result.has(move) == race.allows(kitchen, race.you, move) }
-
-  spills = kitchen.edges_from(race.you.place).map(edge => Move.spill(edge.to))
-  meals = Food.all.map(food => Move.eat(food))
-  (spills + [:wait, :cling] + meals + [:smear]).filter(move => race.allows(kitchen, race.you, move))
-}
 
 spec fn Line.is_from(self, start: Race, kitchen: Kitchen) -> Bool {
   replay(start, kitchen, @moves) == @race

@@ -4,7 +4,7 @@ import ./draw { draw_kitchen }
 import ./fixtures { galley, one_of, waits, with_rye_racing }
 import ./habit { play_turn }
 import ./kitchen { Edge, Food }
-import ./search { wins }
+import ./winning { wins }
 
 fn allowed_moves(race: Race, kitchen: Kitchen) -> List<Move> {
   moves = Place.all.map(to => Move.spill(to))
@@ -19,7 +19,7 @@ fn can_be_won(race: Race, kitchen: Kitchen) -> Bool {
   allowed_moves(race, kitchen).any(move => can_be_won(play_turn(race, kitchen, move), kitchen))
 }
 
-test "it finds a win that the beam search misses" {
+test "it finds a win that the rough search misses" {
   kitchen = deal(51).kitchen
   race = with_rye_racing([:eat(:oats), :wait, :spill(:rack), :eat(:oats)], kitchen)
   expect find_win(race, kitchen) is none

@@ -1,13 +1,14 @@
 // Says for certain whether the rye can be beaten, by trying every move that could make a
-// difference.
+// difference. It never misses a win, as rough_search.stet can.
 import ./dough { Dough }
 import ./habit { habitual_move, play_turn, replay }
 import ./kitchen { Kitchen }
 import ./night { HeadStart, Turn, dawn }
 import ./place { Place }
-import ./race { Grip, Move, Race }
+import ./race { Grip, Move, Race, your_moves }
+import ./rough_search { find_win }
 import ./scene { Scene, scene_of, the_scene_decides_a_loss, the_scene_decides_the_ryes_move }
-import ./search { find_win, is_lost, is_win, your_moves }
+import ./winning { is_last_chance, is_lost, is_win }
 
 // What has been found out so far, in one kitchen.
 type Solver {
@@ -90,7 +91,7 @@ fn Solver.explore(edit self, race: Race, kitchen: Kitchen) -> List<Move>? {
   none
 }
 
-// Returns a win if there is one. The beam search goes first, since its wins come sooner.
+// Returns a win if there is one. The rough search goes first, since its wins come sooner.
 pub fn solve(race: Race, kitchen: Kitchen) -> List<Move>? {
   claim never panics except ["deep recursion"]
   claim terminates
@@ -130,15 +131,4 @@ pub fn fair_head_start(kitchen: Kitchen, asked: HeadStart) -> HeadStart {
   claim is_last_chance(kitchen, List.filled(asked, Move.wait), result)
 
   last_chance(kitchen, List.filled(asked, Move.wait))
-}
-
-// The race can be won from this turn, unless it's midnight, and from no later one.
-pub spec fn is_last_chance(kitchen: Kitchen, moves: [Move], turn: Int) -> Bool {
-  0 <= turn <= moves.size
-    and (turn == 0 or can_win_after(kitchen, moves[..turn]))
-    and every later in turn + 1..=moves.size { not can_win_after(kitchen, moves[..later]) }
-}
-
-pub spec fn can_win_after(kitchen: Kitchen, moves: [Move]) -> Bool {
-  replay(Race.start(), kitchen, moves) is some(race) and not is_lost(race, kitchen)
 }
