@@ -2,7 +2,7 @@
 import random
 import ./draw { draw_kitchen }
 import ./exact_search { fair_head_start }
-import ./habit { play_turn }
+import ./habit { play_turn, replay }
 import ./kitchen { Kitchen }
 import ./night { HeadStart, Turn, dawn }
 import ./race { Ending, Move, Race }
@@ -20,8 +20,8 @@ pub type Deal { pub readonly kitchen: Kitchen, pub readonly solution: List<Move>
   claim is_win(Race.start(), @kitchen, @solution)
 
   // There's still a win after two wasted turns, and after the first move that the opening suggests.
-  claim has_win_from(Race.start(), @kitchen, [:wait, :wait])
-  claim has_win_from(Race.start(), @kitchen, [:eat(:crumbs)])
+  claim can_win_after(@kitchen, [:wait, :wait])
+  claim can_win_after(@kitchen, [:eat(:crumbs)])
 
   // The rye wins if you only wait, and copying its habits doesn't beat it.
   claim ending_if_idle(Race.start(), @kitchen) == :lost
@@ -32,11 +32,8 @@ pub proof fn no_head_start_is_cut_below_two_turns(dealt: Deal, asked: HeadStart)
 
   spec kitchen = dealt.kitchen
   spec after_one = play_turn(Race.start(), kitchen, :wait)
-  spec after_two = play_turn(after_one, kitchen, :wait)
-  prove has_win_from(after_two, kitchen, [])
   waiting_saves_no_lost_race(after_one, kitchen)
   prove can_win_after(kitchen, [:wait])
-  prove can_win_after(kitchen, [:wait, :wait])
   prove if asked >= 2 { List.filled(asked, Move.wait)[..2] == [Move.wait, :wait] }
 }
 
@@ -62,14 +59,6 @@ proof fn a_win_comes_by_dawn(race: Race, kitchen: Kitchen, moves: [Move]) {
   }
 }
 
-// Whether some win begins with these moves.
-spec fn has_win_from(race: Race, kitchen: Kitchen, opening: [Move]) -> Bool {
-  first = opening.first() else return any moves: List<Move> { is_win(race, kitchen, moves) }
-  race.ending() is none
-    and race.allows(kitchen, race.you, first)
-    and has_win_from(play_turn(race, kitchen, first), kitchen, opening[1..])
-}
-
 spec fn ending_if_idle(race: Race, kitchen: Kitchen) -> Ending {
   decreases dawn - race.turn
 
@@ -79,23 +68,16 @@ spec fn ending_if_idle(race: Race, kitchen: Kitchen) -> Ending {
 // The race after you've done nothing for some turns, or until it ended.
 fn after_idling(kitchen: Kitchen, turns: Turn) -> Race {
   claim ending_if_idle(result, kitchen) == ending_if_idle(Race.start(), kitchen)
-  claim if has_win_from(result, kitchen, []) {
-    has_win_from(Race.start(), kitchen, idle_moves(turns))
-  }
+  claim if not is_lost(result, kitchen) { can_win_after(kitchen, List.filled(turns, Move.wait)) }
 
   var race = Race.start()
   while race.turn < turns and race.ending() is none {
-    invariant has_win_from(race, kitchen, idle_moves(turns - race.turn))
-      == has_win_from(Race.start(), kitchen, idle_moves(turns))
+    invariant replay(Race.start(), kitchen, List.filled(race.turn, Move.wait)) == race
 
     race = play_turn(race, kitchen, :wait)
   }
 
   race
-}
-
-spec fn idle_moves(count: Int) -> [Move] {
-  if count <= 0 { [] } else { [Move.wait] + idle_moves(count - 1) }
 }
 
 // The rye has to be a threat, and copying it mustn't be enough to win. The opening suggests
