@@ -1,10 +1,9 @@
 // Turns a seed into a kitchen that can be won.
 import random
 import ./draw { draw_kitchen }
-import ./exact_search { fair_head_start }
 import ./habit { play_turn, replay }
 import ./kitchen { Kitchen }
-import ./night { HeadStart, Turn, dawn }
+import ./night { Turn, dawn }
 import ./race { Ending, Move, Race }
 import ./rough_search { ending_if_copied, find_win, habit_wins }
 import ./winning { can_win_after, is_lost, is_win }
@@ -26,38 +25,6 @@ pub type Deal { pub readonly kitchen: Kitchen, pub readonly solution: List<Move>
   // The rye wins if you only wait, and copying its habits doesn't beat it.
   claim ending_if_idle(Race.start(), @kitchen) == :lost
   claim ending_if_copied(Race.start(), @kitchen) != :won
-
-pub proof fn no_head_start_is_cut_below_two_turns(dealt: Deal, asked: HeadStart) {
-  claim if fair_head_start(dealt.kitchen, asked) returns slept { slept >= min(asked, 2) }
-
-  spec kitchen = dealt.kitchen
-  spec after_one = play_turn(Race.start(), kitchen, :wait)
-  waiting_saves_no_lost_race(after_one, kitchen)
-  prove can_win_after(kitchen, [:wait])
-  prove if asked >= 2 { List.filled(asked, Move.wait)[..2] == [Move.wait, :wait] }
-}
-
-proof fn waiting_saves_no_lost_race(race: Race, kitchen: Kitchen) {
-  require race.ending() is none
-
-  spec next = play_turn(race, kitchen, :wait)
-  claim if is_lost(race, kitchen) { is_lost(next, kitchen) }
-
-  prove every moves: List<Move> {
-    if is_win(next, kitchen, moves) { not is_lost(race, kitchen) }
-  } by {
-    a_win_comes_by_dawn(next, kitchen, moves)
-    prove is_win(race, kitchen, [Move.wait] + moves)
-  }
-}
-
-proof fn a_win_comes_by_dawn(race: Race, kitchen: Kitchen, moves: [Move]) {
-  claim if is_win(race, kitchen, moves) { moves.size <= dawn - race.turn }
-
-  if moves.first() is some(first) and is_win(race, kitchen, moves) {
-    a_win_comes_by_dawn(play_turn(race, kitchen, first), kitchen, moves[1..])
-  }
-}
 
 spec fn ending_if_idle(race: Race, kitchen: Kitchen) -> Ending {
   decreases dawn - race.turn

@@ -3,7 +3,7 @@
 import ./dough { Dough }
 import ./habit { habitual_move, play_turn, replay }
 import ./kitchen { Kitchen }
-import ./night { HeadStart, Turn, dawn }
+import ./night { Turn, dawn }
 import ./place { Place }
 import ./race { Grip, Move, Race, your_moves }
 import ./rough_search { find_win }
@@ -124,11 +124,4 @@ pub fn last_chance(kitchen: Kitchen, moves: [Move]) -> Turn {
   }
 
   0
-}
-
-// As much of this head start as the rye can have, and still be beaten.
-pub fn fair_head_start(kitchen: Kitchen, asked: HeadStart) -> HeadStart {
-  claim is_last_chance(kitchen, List.filled(asked, Move.wait), result)
-
-  last_chance(kitchen, List.filled(asked, Move.wait))
 }

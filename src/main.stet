@@ -1,9 +1,8 @@
 // Reads the player's lines, and prints a report for each.
 import cli
 import io
-import ./deal { deal, turns_to_spare }
-import ./exact_search { fair_head_start }
-import ./night { HeadStart }
+import ./deal { deal }
+import ./head_start { HeadStart, allows_head_start }
 import ./session { Session }
 
 // A seed that's picked for you is kept short enough to remember.
@@ -47,13 +46,11 @@ fn play(seed: u64, head_start: HeadStart) {
   }
 }
 
-// Picks a kitchen that can be won after the whole head start, as two in three can after the
-// longest.
+// Two kitchens in three allow even the longest head start, so this soon finds one.
 fn pick_seed(head_start: HeadStart) -> u64 {
   loop {
     seed = u64(Random.below(random_seeds))
-    if head_start <= turns_to_spare { return seed }
-    if fair_head_start(deal(seed).kitchen, head_start) == head_start { return seed }
+    if allows_head_start(seed, head_start) { return seed }
   }
 }
 

@@ -4,9 +4,6 @@ pub const dawn = 36
 
 pub type Turn = Int where 0 <= it <= dawn
 
-// How many turns you sleep through, while the rye gets going.
-pub type HeadStart = Int where 0 <= it <= 4
-
 pub fn clock(turn: Turn) -> Text { "{(turn / 6).zero_pad(2)}:{turn % 6}0" }
 
 pub fn turns(count: Int) -> Text { count.with_noun("turn", "turns") }

@@ -1,8 +1,9 @@
 // The game's set pieces: its opening, its help and hints, its refusals and its endings.
 import ./command { Confusion, spelled }
 import ./dough { max_height }
+import ./head_start { HeadStart }
 import ./kitchen { Kitchen }
-import ./night { HeadStart, Turn, clock, turns }
+import ./night { Turn, clock, turns }
 import ./race { Ending, Move, Race, Refusal }
 import ./status { edge_list, food_list }
 

@@ -2,13 +2,14 @@
 // what to report. The words of a report come from other modules.
 import ./command { Command, Confusion, TurnCount, all_words, asks_to_go_back, asks_to_quit, parse }
 import ./dough { Dough }
-import ./exact_search { fair_head_start, last_chance, solve }
+import ./exact_search { last_chance, solve }
 import ./habit { is_turn, play_turn, replay }
+import ./head_start { HeadStart, fair_head_start }
 import ./heckler { Heckler }
 import ./kitchen { Kitchen }
 import ./layout { ends_with_strokes, laid_out }
 import ./news { Event, events, story }
-import ./night { HeadStart, Turn }
+import ./night { Turn }
 import ./prose
 import ./race { Ending, Move, Race }
 import ./senses
