@@ -13,8 +13,9 @@ type Effort = Int where 0 <= it <= max_edge_effort
 
 pub data Route { edges: List<Edge>, effort: Int }
 
-fn effort(race: Race, kitchen: Kitchen, edge: Edge, head_start: Amount) -> Effort {
-  rise = max(edge.rim - head_start, 0)
+// `height_coming` is the height that the starter will reach there without eating any more.
+fn effort(race: Race, kitchen: Kitchen, edge: Edge, height_coming: Amount) -> Effort {
+  rise = max(edge.rim - height_coming, 0)
   if race.is_covered(kitchen, edge.from, :salt) { return spill_effort + 2 * rise }
 
   // What the snacks don't cover has to come from dust, which takes twice as long.
@@ -37,8 +38,8 @@ pub fn route(race: Race, kitchen: Kitchen, starter: Starter) -> Route? {
 fn efforts(race: Race, kitchen: Kitchen, starter: Starter) -> List<Effort?> {
   kitchen.edges.map(edge => {
     if edge.from.stage < starter.place.stage { return none }
-    head_start = if edge.from == starter.place { starter.dough.peak_height() } else { 0 }
-    effort(race, kitchen, edge, head_start)
+    height_coming = if edge.from == starter.place { starter.dough.peak_height() } else { 0 }
+    effort(race, kitchen, edge, height_coming)
   })
 }
 
@@ -163,21 +164,21 @@ pub spec fn look_alike(a: Race, b: Race, kitchen: Kitchen) -> Bool {
     }
 }
 
-proof fn efforts_agree(a: Race, b: Race, kitchen: Kitchen, edge: Edge, head_start: Amount) {
+proof fn efforts_agree(a: Race, b: Race, kitchen: Kitchen, edge: Edge, height_coming: Amount) {
   require look_alike(a, b, kitchen), edge.from.stage >= a.rye.place.stage
-  claim effort(a, kitchen, edge, head_start) == effort(b, kitchen, edge, head_start)
+  claim effort(a, kitchen, edge, height_coming) == effort(b, kitchen, edge, height_coming)
 }
 
 proof fn routes_agree(a: Race, b: Race, kitchen: Kitchen) {
   require look_alike(a, b, kitchen)
   claim route(a, kitchen, a.rye) == route(b, kitchen, b.rye)
 
-  prove every edge: Edge, head_start: Amount {
+  prove every edge: Edge, height_coming: Amount {
     if edge.from.stage >= a.rye.place.stage {
-      effort(a, kitchen, edge, head_start) == effort(b, kitchen, edge, head_start)
+      effort(a, kitchen, edge, height_coming) == effort(b, kitchen, edge, height_coming)
     }
   } by {
-    efforts_agree(a, b, kitchen, edge, head_start)
+    efforts_agree(a, b, kitchen, edge, height_coming)
   }
 
   prove efforts(a, kitchen, a.rye) == efforts(b, kitchen, b.rye)
