@@ -197,13 +197,16 @@ pub fn Race.after(self, kitchen: Kitchen, yours: Move, ryes: Move) -> Race {
   // Every move takes one turn, even a wait.
   claim result.turn == @turn + 1
 
-  // Rising dough gets higher on every turn, unless salt falls on it or a dab takes its last food.
-  claim keeps_rising(@you, yours, result.you, is_salted(self, kitchen, result, result.you.place))
-  claim keeps_rising(@rye, ryes, result.rye, is_salted(self, kitchen, result, result.rye.place))
-
   // Exactly how far each starter rises or slumps, and what a spill leaves of it.
   claim swells_by_the_rules(self, kitchen, result, @you, yours, result.you)
   claim swells_by_the_rules(self, kitchen, result, @rye, ryes, result.rye)
+
+  // The next two rules follow from that one today. They stay because it restates the code, so a
+  // bad change to the pace or to a spill could be made in both, and only these would refuse it.
+  //
+  // Rising dough gets higher on every turn, unless salt falls on it or a dab takes its last food.
+  claim keeps_rising(@you, yours, result.you, is_salted(self, kitchen, result, result.you.place))
+  claim keeps_rising(@rye, ryes, result.rye, is_salted(self, kitchen, result, result.rye.place))
 
   // Nobody gets height for nothing.
   claim is_earned(@you, yours, result.you), is_earned(@rye, ryes, result.rye)

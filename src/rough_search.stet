@@ -5,7 +5,7 @@ import ./habit { habitual_move, play_turn, replay, route }
 import ./kitchen { Kitchen }
 import ./night { dawn }
 import ./race { Ending, Move, Race, your_moves }
-import ./winning { a_replay_keeps_a_win, is_win, wins }
+import ./winning { a_replay_keeps_a_win, is_win }
 
 // How many lines of play are kept from one turn to the next.
 const beam_width = 8
@@ -106,7 +106,5 @@ pub fn find_win(start: Race, kitchen: Kitchen) -> List<Move>? {
     beam = prospects.first_items(beam_width).map(prospect => prospect.line)
   }
 
-  moves = try best
-  if not wins(start, kitchen, moves) { panic("the search's win doesn't replay") }
-  moves
+  best
 }

@@ -38,6 +38,7 @@ pub proof fn a_replay_keeps_a_win(start: Race, kitchen: Kitchen, moves: [Move], 
   }
 }
 
+// The game never needs this, since its searches are proved. Tests do, as they can't run `is_win`.
 pub fn wins(start: Race, kitchen: Kitchen, moves: [Move]) -> Bool {
   claim never panics
   claim terminates
