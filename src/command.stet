@@ -37,8 +37,8 @@ pub type Confusion =
   | unclear_cling
   | unclear_smear
 
-// Words that make a command read better. Most commands ignore them.
-const filler: List<Text> = [
+// These only make a line read better, so most commands ignore them.
+const small_words: List<Text> = [
   "the", "a", "an", "some", "my", "your", "to", "on", "onto", "in", "into", "at", "over", "under",
   "for", "of", "turn", "turns", "around",
 ]
@@ -52,13 +52,15 @@ pub fn all_words(text: Str) -> List<Text> {
   lowered.words().map(word => copy word.trim_end_chars(ascii_set(".,!")))
 }
 
-fn is_telling(word: Text) -> Bool { not filler.has(word) }
+fn is_small(word: Text) -> Bool { small_words.has(word) }
 
-fn telling_words(text: Str) -> List<Text> { all_words(text).filter(is_telling) }
+fn without_small_words(words: [Text]) -> List<Text> { words.filter(word => not is_small(word)) }
 
 // A place goes by its name on the map, or by its title in the reports. These have no spaces, which
 // lets "bread bin" name the breadbin.
-fn names(place: Place) -> List<Text> { [place.name, telling_words(place.title).join("")] }
+fn names(place: Place) -> List<Text> {
+  [place.name, without_small_words(all_words(place.title)).join("")]
+}
 
 fn place_named(words: [Text]) -> Place? {
   name = words.join("")
@@ -70,7 +72,7 @@ fn keeps_to(place: Place, words: [Text]) -> Bool {
   allowed = names(place)
   var unmatched = ""
   for word in words {
-    if not things_at_hand.has(word) { unmatched.add(word) }
+    if not is_small(word) and not things_at_hand.has(word) { unmatched.add(word) }
     if allowed.has(unmatched) { unmatched.clear() }
   }
 
@@ -82,16 +84,29 @@ fn food_named(words: [Text]) -> Food? {
   Food.from_name(word) else Food.from_name("{word}s")
 }
 
+fn parse_eat(words: [Text]) -> Command {
+  food = without_small_words(words)
+  if food.is_empty() { return :eat_something }
+  :play(:eat(food_named(food) else fail Confusion.unknown_food))
+}
+
+fn parse_spill(words: [Text]) -> Command {
+  destination = words.filter(word => not is_small(word) and word != "edge")
+  if destination.is_empty() { return :spill_somewhere }
+  :play(:spill(place_named(destination) else fail Confusion.unknown_place))
+}
+
 fn parse_subject(words: [Text]) -> Subject {
-  match words.map(word => word[..])[..] {
+  subject = without_small_words(words)
+  match subject.map(word => word[..])[..] {
     [] | ["air"] => :everything
     ["me"] | ["self"] | ["myself"] | ["yourself"] => :yourself
     ["rye"] => :rye
     else => {
-      rest =
-        words.filter(word => word[..] is not "rye's" | "dab" | "dabs" | "smear" | "tin" | "lid")
-      if rest.is_empty() { return :dabs }
-      :dabs_in(place_named(rest) else fail Confusion.unknown_subject)
+      place =
+        subject.filter(word => word[..] is not "rye's" | "dab" | "dabs" | "smear" | "tin" | "lid")
+      if place.is_empty() { return :dabs }
+      :dabs_in(place_named(place) else fail Confusion.unknown_subject)
     }
   }
 }
@@ -101,12 +116,15 @@ fn count_named(words: [Text]) -> TurnCount? {
   TurnCount.of(try word.to_int())
 }
 
-// Takes the filler too, since `wait to 5` and `wait for turn 5` don't ask for 5 turns.
+// Two small words matter before the count, since `wait to 5` and `wait for turn 5` don't ask for 5
+// turns.
 fn parse_wait(words: [Text]) -> Command {
-  count_at = words.find_where(is_telling) else return :play(:wait)
+  count_at = words.find_where(can_be_count) else return :play(:wait)
   if words[..count_at].any(word => word[..] is "to" | "turn") { fail Confusion.bad_count }
-  :wait_for(count_named(words.filter(is_telling)) else fail Confusion.bad_count)
+  :wait_for(count_named(words.filter(can_be_count)) else fail Confusion.bad_count)
 }
+
+fn can_be_count(word: Text) -> Bool { not is_small(word) and word != "next" }
 
 pub spec fn asks_to_quit(words: [Text]) -> Bool {
   words is ["quit" | "exit" | "q"]
@@ -134,39 +152,53 @@ pub fn parse(line: Str, here: Place) -> Command {
   }
 
   words = all_words(line)
-  verb_at = words.find_where(is_telling) else fail Confusion.silence
-  after_verb = words[verb_at + 1..]
-  rest = after_verb.filter(is_telling)
-  match words[verb_at][..] {
-    "eat" | "e" => {
-      if rest.is_empty() { return :eat_something }
-      :play(:eat(food_named(rest) else fail Confusion.unknown_food))
+  verb_at = words.find_where(word => not is_small(word)) else fail Confusion.silence
+  verb = words[verb_at]
+  parse_strictly(verb, words) else parse_loosely(verb, words[verb_at + 1..], here)
+}
+
+// Reads the commands that lose turns or the night, or returns none for any other verb. Every word
+// of the line counts, even a small one, since `undo to 10` doesn't ask for 10 turns.
+fn parse_strictly(verb: Str, whole_line: [Text]) -> Command? {
+  match verb {
+    "undo" => match whole_line {
+      [_] => :undo_line
+      ["undo", _] | ["undo", _, "turn" | "turns"] =>
+        :undo_turns(count_named(whole_line[1..2]) else fail Confusion.bad_undo_count)
+      else => fail Confusion.bad_undo_count
     }
-    "spill" | "flop" | "go" | "s" => {
-      destination = rest.filter(word => word != "edge")
-      if destination.is_empty() { return :spill_somewhere }
-      :play(:spill(place_named(destination) else fail Confusion.unknown_place))
+    "restart" => if whole_line.size == 1 { :restart } else { fail Confusion.unknown_verb }
+    "rewind" => if whole_line.size == 1 { :rewind } else { fail Confusion.unknown_verb }
+    "quit" | "exit" | "q" => match whole_line {
+      [_] | [_, "game"] | [_, "the", "game"] => :quit
+      else => fail Confusion.unclear_quit
     }
-    "wait" | "rise" | "w" | "z" => parse_wait(after_verb.filter(word => word != "next"))
-    "cling" | "hold" | "c" if keeps_to(here, rest) => :play(:cling)
-    "cling" | "hold" | "c" => fail Confusion.unclear_cling
-    "smear" | "dab" if keeps_to(here, rest) => :play(:smear)
-    "smear" | "dab" => fail Confusion.unclear_smear
-    "sniff" | "smell" => :sniff(parse_subject(rest))
+    else => none
+  }
+}
+
+// Reads every other command from the words after its verb, where small words may come anywhere.
+fn parse_loosely(verb: Str, words: [Text], here: Place) -> Command {
+  match verb {
+    "eat" | "e" => parse_eat(words)
+    "spill" | "flop" | "go" | "s" => parse_spill(words)
+    "wait" | "rise" | "w" | "z" => parse_wait(words)
+    "cling" | "hold" | "c" => if keeps_to(here, words) {
+      :play(:cling)
+    } else {
+      fail Confusion.unclear_cling
+    }
+    "smear" | "dab" => if keeps_to(here, words) {
+      :play(:smear)
+    } else {
+      fail Confusion.unclear_smear
+    }
+    "sniff" | "smell" => :sniff(parse_subject(words))
     "look" | "l" => :look
     "listen" => :listen
     "map" | "m" => :map
     "hint" => :hint
     "help" | "?" => :help
-    // Even filler counts from here on, since `undo to 10` doesn't ask for 10 turns.
-    "undo" if words.size == 1 => :undo_line
-    "undo" if words is ["undo", _] | ["undo", _, "turn" | "turns"] =>
-      :undo_turns(count_named(words[1..2]) else fail Confusion.bad_undo_count)
-    "undo" => fail Confusion.bad_undo_count
-    "restart" if words.size == 1 => :restart
-    "rewind" if words.size == 1 => :rewind
-    "quit" | "exit" | "q" if words is [_] | [_, "game"] | [_, "the", "game"] => :quit
-    "quit" | "exit" | "q" => fail Confusion.unclear_quit
     else => fail Confusion.unknown_verb
   }
 }

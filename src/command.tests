@@ -30,7 +30,7 @@ test "a line only quits if it speaks of nothing but the game" {
   for thing in things { expect parse_in_jar("{verb} {thing}") fails _ }
 }
 
-test "case, spacing and small words don't matter" {
+test "a move may be typed with capitals, extra spaces and small words" {
   expect parse_in_jar("  EAT   the Crumb! ") == :play(:eat(:crumbs))
   expect parse_in_jar("flop into the bread bin") == :play(:spill(:breadbin))
   expect parse_in_jar("smear a dab under the tin lid") == :play(:smear)
