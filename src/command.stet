@@ -37,14 +37,16 @@ pub type Confusion =
   | unclear_cling
   | unclear_smear
 
-// These only make a line read better, so most commands ignore them.
-const small_words: List<Text> = [
-  "the", "a", "an", "some", "my", "your", "to", "on", "onto", "in", "into", "at", "over", "under",
-  "for", "of", "turn", "turns", "around",
-]
+// The small words only make a line read better, so most commands ignore them.
+fn is_small(word: Str) -> Bool {
+  word is "the" | "a" | "an" | "some" | "my" | "your" | "to" | "on" | "onto" | "in" | "into" | "at"
+    | "over" | "under" | "for" | "of" | "turn" | "turns" | "around"
+}
 
 // What a smear or a cling may mention, wherever you are.
-const things_at_hand: List<Text> = ["dab", "tin", "lid", "salt", "sugar", "edge", "here"]
+fn is_at_hand(word: Str) -> Bool {
+  word is "dab" | "tin" | "lid" | "salt" | "sugar" | "edge" | "here"
+}
 
 // In lower case, without the punctuation that follows a word.
 pub fn all_words(text: Str) -> List<Text> {
@@ -52,31 +54,42 @@ pub fn all_words(text: Str) -> List<Text> {
   lowered.words().map(word => copy word.trim_end_chars(ascii_set(".,!")))
 }
 
-fn is_small(word: Text) -> Bool { small_words.has(word) }
-
 fn without_small_words(words: [Text]) -> List<Text> { words.filter(word => not is_small(word)) }
 
-// A place goes by its name on the map, or by its title in the reports. These have no spaces, which
-// lets "bread bin" name the breadbin.
-fn names(place: Place) -> List<Text> {
-  [place.name, without_small_words(all_words(place.title)).join("")]
+// Every name of every place, without its spaces. A place goes by its name on the map, and by its
+// title in the reports, less any small words.
+const place_names: List<(Text, Place)> = Place.all.flat_map(place => [
+  (copy place.name, place),
+  (without_small_words(all_words(place.title)).join(""), place),
+])
+
+// The places that these words name, one after another, or none if they say anything else.
+//
+// A name may be typed as several words, as in "spice rack" or "bread bin". So words are glued
+// together until they spell a name, and then the next name begins. No name is the start of another,
+// so the first match is the only one.
+fn places_named(words: [Text]) -> List<Place>? {
+  var places = List<Place>(), glued = ""
+  for word in words {
+    glued.add(word)
+    if place_names.first_where(((name, _)) => name == glued) is some((_, place)) {
+      places.push(place)
+      glued.clear()
+    }
+  }
+
+  if glued.is_empty() { places } else { none }
 }
 
 fn place_named(words: [Text]) -> Place? {
-  name = words.join("")
-  Place.all.first_where(place => names(place).has(name))
+  [place] = try places_named(words) else return none
+  place
 }
 
 // Whether the words speak of nothing but this place and the things at hand.
-fn keeps_to(place: Place, words: [Text]) -> Bool {
-  allowed = names(place)
-  var unmatched = ""
-  for word in words {
-    if not is_small(word) and not things_at_hand.has(word) { unmatched.add(word) }
-    if allowed.has(unmatched) { unmatched.clear() }
-  }
-
-  unmatched.is_empty()
+fn keeps_to(here: Place, words: [Text]) -> Bool {
+  others = words.filter(word => not is_small(word) and not is_at_hand(word))
+  places_named(others) is some(places) and places.all(place => place == here)
 }
 
 fn food_named(words: [Text]) -> Food? {

@@ -11,6 +11,20 @@ test "a place can be named as the reports name it" {
   expect parse_in_jar("sniff the dab in {place.title}") == :sniff(:dabs_in(place))
 }
 
+test "no place's name is the start of another name" {
+  for (name, place) in place_names {
+    for (other, its_place) in place_names {
+      if other.starts_with(name) { expect (other, its_place) == (name, place) }
+    }
+  }
+}
+
+test "a spill or a sniff names one place, once" {
+  places = each("rack shelf", "rack rack", "rack spice")
+  expect parse_in_jar("spill {places}") fails :unknown_place
+  expect parse_in_jar("sniff {places}") fails :unknown_subject
+}
+
 test "any word of a place's name means that place, or is refused" {
   place = each(Place.all)
   for word in place.title.words().list()[1..] {  // The first is "the" or "your".
