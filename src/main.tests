@@ -4,6 +4,7 @@ import ./command { spelled }
 
 // The owner's cases, one to a file. To add one, put its transcript in that folder.
 const nights: [(Str, Str)] = embed "nights/"
+const readme: Str = embed "../README.md"
 
 fn with_game(scene: fn()) { scenarios.run(main, autostart: false, scene) }
 
@@ -28,6 +29,7 @@ fn check_transcript(name: Str, transcript: Str) {
 }
 
 test "each of the owner's nights plays word for word" with scenarios {
+  set_time_limit(120s)
   (name, transcript) = each(nights)
   check_transcript(name, transcript)
 }
@@ -42,18 +44,8 @@ test "it plays until the input ends, and the last lines are the strokes" with sc
 }
 
 test "kitchen 1 plays as README.md shows" with scenarios {
-  with_game(() => {
-    run = run_command("--seed 1", input: "eat oats\nwait\nspill rack\n")
-    expect run.stdout.lines().last_items(7) == [
-      "You bulge, tip, and land on the spice rack. Flop.",
-      "00:30 on the spice rack, hot: at PEAK, 1 high.",
-      "Food: dust 1, oats 6, flour 11. Edges: cupboard 7.",
-      "A loose-lidded tin of salt here would tip onto the larder.",
-      "The rye is on the next shelf: rising, 6 high, eyeing the larder.",
-      "you ⠄⠄▄▅▅▆▄▃",
-      "rye ⠄⠄▃▄▄▅▅▆",
-    ]
-  })
+  example = readme.cut_text("```text\n").1?.cut_text("```").0 else panic("README.md has an example")
+  check_transcript("README.md's example", example)
 }
 
 // In kitchen 1297, this leaves you on the drainer at 01:40, where salt lands as your food runs out.
