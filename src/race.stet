@@ -228,7 +228,7 @@ pub fn Race.after(self, kitchen: Kitchen, yours: Move, ryes: Move) -> Race {
   claim dabs_keep_time(kitchen, @turn, @rye, result.rye)
 
   proof a_new_dab_takes_its_time(@you.place, kitchen.heat, @turn + 1)
-  proof a_new_dab_takes_its_time(@rye.place, kitchen.heat, @turn + 1)
+  proof a_new_dab_takes_its_time(@rye.place, kitchen.heat, @turn + 1)  // The same, for the rye.
   var next = Race {
     turn: @turn + 1,
     you: @moved(kitchen, @you, yours),
