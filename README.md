@@ -75,10 +75,10 @@ These five moves take a turn. The rye moves at the same time, and by the same ru
 | `cling` | You hold your peak for a turn, up to twice in each place. It helps while the cat is changing beds, when nobody can eat or spill. |
 | `smear` | While you're rising, you give 2 food to a dab of dough that stays behind. It peaks 3 to 6 turns later, and pops the lid of any tin in that place. |
 
-A tin that pops tips salt or sugar onto a place further on, where it stays. Salt flattens whoever it
-lands on, and slows rising there to 1 a turn. Sugar speeds it up by 2. The warmth moves during the
-night too, with the radiator, the dishwasher and the cat. The rye pays no attention to warmth, or to
-salt that hasn't fallen yet, and you should.
+When a tin pops, its salt or sugar lands on a place further on, and stays there. Salt flattens
+whoever it lands on, and slows rising there to 1 a turn. Sugar speeds it up by 2. The warmth moves
+during the night too, with the radiator, the dishwasher and the cat. The rye pays no attention to
+warmth, or to salt that hasn't fallen yet, so those are your ways to get ahead.
 
 Finding things out takes no turn, and nor does a line that's refused. `look` repeats how things
 stand, and `map` shows the whole way ahead. `sniff` tells how near each starter and dab is to its
